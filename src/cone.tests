@@ -1,0 +1,47 @@
+fn at(x: Int, y: Int, z: Int) -> Point { Point { x, y, z } }
+
+// A lamp 4 m above the origin, pointing straight down, whose pool on the floor is 4 m in radius.
+fn downlight(shutters: [Shutter]) -> Cone { Cone(at(0, 0, 4000), at(0, 0, 0), 90.0, shutters) }
+
+// A lamp at the origin, pointing upstage.
+fn headlight(shutters: [Shutter]) -> Cone { Cone(at(0, 0, 0), at(0, 1000, 0), 120.0, shutters) }
+
+test "the pool ends a millimeter before the beam's edge" {
+  cone = downlight([])
+  expect cone.covers(at(0, 0, 0)) and cone.covers(at(3999, 0, 0)) and cone.covers(at(2400, 3199, 0))
+  expect not cone.covers(at(4000, 0, 0)) and not cone.covers(at(2400, 3200, 0))
+}
+
+test "nothing is covered behind the lamp, beside it or at it" {
+  cone = downlight([])
+  expect not cone.covers(each(at(0, 0, 4001), at(0, 0, 8000), at(1, 0, 4000), at(0, 0, 4000)))
+}
+
+test "each shutter comes in from its own side, and its cut is dark" {
+  (side, x, z) =
+    each((Side.top, 0, 1), (Side.right, 1, 0), (Side.bottom, 0, -1), (Side.left, -1, 0))
+  cone = headlight([Shutter { side, cut: 45.0 }])
+  expect cone.covers(at(999 * x, 1000, 999 * z)) and cone.covers(at(-1500 * x, 1000, -1500 * z))
+  expect not cone.covers(at(1000 * x, 1000, 1000 * z))
+}
+
+test "a downlight's top is upstage, and its right is the audience's" {
+  cone = downlight([Shutter { side: :top, cut: 0.0 }, Shutter { side: :right, cut: 0.0 }])
+  expect cone.covers(at(-1, -1, 0))
+  expect not cone.covers(at(-1, 0, 0)) and not cone.covers(at(0, -1, 0))
+}
+
+test "a shutter can go past the axis, and can be turned" {
+  past = headlight([Shutter { side: :top, cut: -45.0 }])
+  expect past.covers(at(0, 1000, -1001)) and not past.covers(at(0, 1000, -1000))
+
+  turned = headlight([Shutter { side: :top, cut: 0.0, turn: 45.0 }])
+  expect turned.covers(at(-500, 1000, 499)) and not turned.covers(at(500, 1000, -500))
+}
+
+test "the far corners of the largest hall don't overflow" {
+  corner = at(each(-500_000, 500_000), each(-500_000, 500_000), each(-500_000, 500_000))
+  opposite = at(-corner.x, -corner.y, -corner.z)
+  expect Cone(corner, opposite, each(1.0, 179.0), [Shutter { side: :left, cut: 89.0 }])
+    .covers(opposite)
+}
