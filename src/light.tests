@@ -1,0 +1,94 @@
+import ./samples { Sample, Spot }
+
+fn at(x: Int, y: Int, z: Int) -> Point { Point { x, y, z } }
+
+const downlight = Focus { position: at(0, 0, 4000), aim: at(0, 0, 0), angle: 90.0, candela: 16_000 }
+
+fn full(focus: Focus) -> Beam { Beam { lamp: Lamp("test", focus), percent: 100 } }
+
+test "light follows the inverse-square law, the dimmer and the filter" {
+  expect full(downlight).light_at(at(0, 0, 0)) == 1_000_000
+  expect full(downlight).light_at(at(3000, 0, 0)) == 640_000
+  expect Beam { ..full(downlight), percent: 35 }.light_at(at(0, 0, 0)) == 350_000
+  blue = Focus { ..downlight, color: Color { red: 0, green: 0, blue: 255 } }
+  expect full(blue).light_at(at(0, 0, 0)) == 72_200
+}
+
+test "the strongest lamp's light fits, right up to the lens" {
+  strongest = full(Focus { ..downlight, candela: 10_000_000 })
+  expect strongest.light_at(at(0, 0, each(3900, 3999))) == 1_000_000_000_000
+}
+
+test "a soft edge fades inward from the beam's edge" {
+  soft = full(Focus { ..downlight, soft: 10.0 })
+  expect soft.light_at(at(2800, 0, 0)) == full(downlight).light_at(at(2800, 0, 0))
+  for x in 2800..3980 by 20 {
+    expect soft.light_at(at(x, 0, 0)) > soft.light_at(at(x + 20, 0, 0))
+  }
+
+  expect soft.light_at(at(3999, 0, 0)) < 10 and soft.light_at(at(4000, 0, 0)) == 0
+}
+
+// The plain version, from the README's words. It turns the ray into the lamp's own frame by pan and
+// tilt, and works in angles. It returns none for a point that's too near an edge to call.
+fn plain_light(focus: Focus, percent: Int, point: Point) -> F64? {
+  (axis, ray) = (focus.position.to(focus.aim).vector(), focus.position.to(point).vector())
+  pan = if axis.x == 0.0 and axis.y == 0.0 { 0.0 } else { axis.x.atan2(axis.y) }
+  tilt = axis.z.atan2(axis.x.hypot(axis.y))
+  right = ray.x * pan.cos() - ray.y * pan.sin()
+  level = ray.x * pan.sin() + ray.y * pan.cos()
+  (ahead, up) = (level * tilt.cos() + ray.z * tilt.sin(), ray.z * tilt.cos() - level * tilt.sin())
+  distance = ahead.hypot(up).hypot(right)
+  if distance == 0.0 { return 0.0 }
+
+  (edge, soft) = ((focus.angle / 2.0).to_radians(), focus.soft.to_radians())
+  off_axis = right.hypot(up).atan2(ahead)
+  var room = edge - off_axis
+  var inside = (off_axis.cos() - edge.cos()) / ((edge - soft).cos() - edge.cos())
+  for shutter in focus.shutters {
+    turn = shutter.turn.to_radians()
+    (turned_right, turned_up) =
+      (right * turn.cos() - up * turn.sin(), up * turn.cos() + right * turn.sin())
+    toward = match shutter.side {
+      :top => turned_up
+      :bottom => -turned_up
+      :right => turned_right
+      :left => -turned_right
+    }
+
+    gap = (shutter.cut.to_radians() - toward.atan2(ahead)).sin() * toward.hypot(ahead) / distance
+    room = min(room, gap)
+    inside = min(inside, gap / soft.sin())
+  }
+
+  if room.abs() < 1.0e-7 { return none }
+  if room < 0.0 { return 0.0 }
+  part = if soft == 0.0 { 1.0 } else { min(inside, 1.0) }
+  passed = 0.2126 * plain_linear(focus.color.red)
+    + 0.7152 * plain_linear(focus.color.green)
+    + 0.0722 * plain_linear(focus.color.blue)
+  lux = F64(focus.candela) / (max(distance, 100.0) / 1000.0).powi(2)
+  1000.0 * lux * F64(percent) / 100.0 * passed * (3.0 * part.powi(2) - 2.0 * part.powi(3))
+}
+
+fn plain_linear(channel: u8) -> F64 {
+  if channel <= 10 { F64(channel) / 3294.6 } else { ((F64(channel) + 14.025) / 269.025).pow(2.4) }
+}
+
+test "a lamp's light matches plain trigonometry" (sample: Sample) {
+  (beam, focus) = (sample.beam(), sample.focus())
+  for x in -3000..=3000 by 500 {
+    for y in -3000..=3000 by 500 {
+      point = at(x, y, focus.aim.z)
+      expected = plain_light(focus, beam.percent, point) else continue
+
+      // Half a millilux is the rounding, and the rest is the shutters' 40-bit normals.
+      expect (F64(beam.light_at(point)) - expected).abs() <= 0.6
+    }
+  }
+}
+
+test "a total ignores the order of the lamps" (samples: List<Sample>, spot: Spot) {
+  beams = samples.map(sample => sample.beam())
+  expect total_at(beams, spot.point()) == total_at(beams.reversed(), spot.point())
+}

@@ -1,0 +1,46 @@
+// Generated lamps for the tests. They hang on a coarse lattice and have whole angles, so that edges
+// often pass exactly through the points that are tested.
+import ./cone { Shutter, Side }
+import ./light { Beam, Color, Focus, Lamp, Percent }
+import ./space { Point }
+
+pub type Step = Int where -6 <= it <= 6
+pub data Spot { x: Step, y: Step, z: Step }
+
+pub fn Spot.point(self) -> Point { Point { x: 500 * @x, y: 500 * @y, z: 500 * @z } }
+
+pub data SampleShutter {
+  side: Side,
+  cut: Int where -20 <= it <= 89,
+  turn: Int where -90 <= it <= 90,
+}
+
+pub data Sample {
+  position: Spot,
+  aim: Spot,
+  angle: Int where 1 <= it <= 179,
+  soft_quarters: Int where 0 <= it <= 4,
+  shutters: List<SampleShutter> where it.size <= 4,
+  color: Color,
+  dimmed_by: Percent,
+} where position != aim
+
+pub fn Sample.focus(self) -> Focus {
+  Focus {
+    position: @position.point(),
+    aim: @aim.point(),
+    angle: F64(@angle),
+    soft: F64(@angle * @soft_quarters) / 8.0,
+    shutters: @shutters.map(each => Shutter {
+      side: each.side,
+      cut: F64(each.cut),
+      turn: F64(each.turn),
+    }),
+    candela: 50_000,
+    color: Color { red: 255 - @color.red, green: 255 - @color.green, blue: 255 - @color.blue },
+  }
+}
+
+pub fn Sample.beam(self) -> Beam {
+  Beam { lamp: Lamp("sample", @focus()), percent: 100 - @dimmed_by }
+}
