@@ -1,0 +1,146 @@
+// Solves where a cone crosses a row of evenly spaced points.
+//
+// What a lamp covers is convex, so it crosses a row in one span. The plane of the lens and each
+// shutter give a linear bound on the column, and the cone gives a quadratic one.
+import ./cone { Cone, clears_shutters, is_in_front, one, rounding_margin }
+import ./space { Point, max_coordinate }
+
+pub type Column = Int where 0 <= it <= 2 * max_coordinate + 1
+pub type Step = Int where 1 <= it <= 2 * max_coordinate
+
+// `size` points, which run to the right from `start`.
+pub data Row { start: Point, step: Step, size: Column }
+  where start.x + (size - 1) * step <= max_coordinate
+
+pub fn Row.point(self, column: Column) -> Point {
+  require column < @size
+
+  Point { ..@start, x: @start.x + column * @step }
+}
+
+// The columns from `start` up to, but not including, `end`.
+pub data Span { start: Column, end: Column } where start <= end
+
+const empty = Span { start: 0, end: 0 }
+
+pub fn span_of(cone: Cone, row: Row) -> Span {
+  claim result.end <= row.size
+  claim every column in result.start..result.end {
+    is_in_front(cone, row.point(column)) and clears_shutters(cone, row.point(column))
+  }
+
+  tested claim every column in 0..row.size {
+    (result.start <= column < result.end) == cone.covers(row.point(column))
+  }
+
+  ray = cone.apex.to(row.start)
+  var span = Span { start: 0, end: row.size }
+  span = span.where_positive(cone.axis.dot(ray), cone.axis.x, row.step)
+  for blade in cone.blades {
+    span = span.where_positive(blade.clearance(ray) - rounding_margin, blade.x, row.step)
+  }
+
+  span.within_cone(quadratic_of(cone, row))
+}
+
+// The part of the span in which `first + slope * step * column` is positive.
+fn Span.where_positive(self, first: Int, slope: Int, step: Step) -> Span {
+  claim result.end <= @end
+  claim every column: Int {
+    (result.start <= column < result.end)
+      == (@start <= column < @end and first + slope * step * column > 0)
+  }
+
+  rise = slope * step
+  var start: Int = @start, end: Int = @end
+  if rise > 0 {
+    start = max(start, (-first).floor_div(rise) + 1)
+  } else if rise < 0 {
+    end = min(end, first.ceil_div(-rise))
+  } else if first <= 0 {
+    return empty
+  }
+
+  if start < end { Span { start, end } } else { empty }
+}
+
+// A cone's `insideness` along a row, as a·x² + 2b·x + c, where x is measured from the lamp.
+data Quadratic { a: i128, b: i128, c: i128, first_x: Int, step: Step }
+
+fn quadratic_of(cone: Cone, row: Row) -> Quadratic {
+  ray = cone.apex.to(row.start)
+  axis = cone.axis
+  depth = axis.y * ray.y + axis.z * ray.z
+  spread = i128(axis.dot(axis)) * cone.cosine_squared
+  Quadratic {
+    a: i128(axis.x * axis.x) * one - spread,
+    b: i128(axis.x * depth) * one,
+    c: i128(depth) * depth * one - spread * (ray.y * ray.y + ray.z * ray.z),
+    first_x: ray.x,
+    step: row.step,
+  }
+}
+
+fn Quadratic.is_inside(self, column: Int) -> Bool {
+  x = @first_x + column * @step
+  (@a * x + 2 * @b) * x + @c > 0
+}
+
+// Narrows a span that's all in front of the lamp. Floating point guesses each end, and exact tests
+// then move it to the true one, so a bad guess only costs time.
+fn Span.within_cone(self, quadratic: Quadratic) -> Span {
+  claim result == empty or (@start <= result.start and result.end <= @end)
+
+  seed = @inside_column(quadratic) else return empty
+  (entry, exit) = quadratic.estimated_crossings()
+
+  var start = entry.ceil().to_int_clamped(@start, seed)
+  while start < seed and not quadratic.is_inside(start) { start += 1 }
+  while start > @start and quadratic.is_inside(start - 1) { start -= 1 }
+
+  var last = exit.floor().to_int_clamped(seed, @end - 1)
+  while last > seed and not quadratic.is_inside(last) { last -= 1 }
+  while last < @end - 1 and quadratic.is_inside(last + 1) { last += 1 }
+
+  Span { start, end: last + 1 }
+}
+
+// Finds a column that's inside the cone, if any is. A quadratic is highest at an end of the span,
+// or next to its vertex.
+fn Span.inside_column(self, quadratic: Quadratic) -> Column? {
+  claim if result is some(column) { @start <= column < @end }
+
+  if @start == @end { return none }
+  if quadratic.is_inside(@start) { return @start }
+  if quadratic.is_inside(@end - 1) { return @end - 1 }
+  if quadratic.a >= 0 { return none }
+
+  // The vertex is one quotient of exact numbers, so inside the row it's off by far less than the
+  // half column that could change which column is nearest. In a tie, both are tried.
+  vertex = quadratic.column_at(-F64(quadratic.b) / F64(quadratic.a))
+  before = vertex.floor().to_int_clamped(@start, @end - 1)
+  if quadratic.is_inside(before) { return before }
+  if before + 1 < @end and quadratic.is_inside(before + 1) { return before + 1 }
+  none
+}
+
+fn Quadratic.column_at(self, x: F64) -> F64 { (x - F64(@first_x)) / F64(@step) }
+
+// About where the row enters the cone and leaves it. An end that's open is infinite.
+fn Quadratic.estimated_crossings(self) -> (F64, F64) {
+  (a, b, c) = (F64(@a), F64(@b), F64(@c))
+
+  // This form of the roots doesn't cancel when `a` is near 0, where the row runs along the edge.
+  q = -(b + max(b * b - a * c, 0.0).sqrt().copysign(b))
+  (one_root, other_root) = (@column_at(q / a), @column_at(c / q))
+  low = one_root.min_ignoring_nan(other_root)
+  high = one_root.max_ignoring_nan(other_root)
+  if a < 0.0 {
+    (low, high)
+  } else if b > 0.0 {
+    // The row passes through the cone and its mirror image, and the lamp faces to the right.
+    (high, F64.infinity())
+  } else {
+    (-F64.infinity(), low)
+  }
+}
