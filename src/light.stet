@@ -107,10 +107,12 @@ pub fn Beam.profile(self, ray: Offset) -> Profile {
   Profile { peak, gap_squared: y * y + z * z, slopes, intercepts, biases }
 }
 
-// The millilux before the filter, `x` millimeters to the right of the lamp. It only means something
-// where the cone covers the line. Marks and plans both come through here, so they agree exactly.
-pub inline fn Profile.white_light(self, x: F64) -> F64 {
-  inverse_distance = 1.0 / (x * x + @gap_squared).sqrt()
+// `x` is in millimeters to the right of the lamp.
+pub inline fn Profile.inverse_distance(self, x: F64) -> F64 { 1.0 / (x * x + @gap_squared).sqrt() }
+
+// The millilux before the filter. It only means something where the cone covers the line.
+// Marks and plans both come through here, so they agree exactly.
+pub inline fn Profile.white_light(self, x: F64, inverse_distance: F64) -> F64 {
   var inside = 1.0
   for i in 0..5 {
     part = (@slopes[i] * x + @intercepts[i]) * inverse_distance + @biases[i]
@@ -141,7 +143,8 @@ pub fn Beam.light_at(self, point: Point) -> Millilux {
 
   if not @lamp.cone.covers(point) { return 0 }
   ray = @lamp.cone.apex.to(point)
-  rounded(@profile(ray).white_light(F64(ray.x)) * @lamp.filter.overall)
+  (profile, x) = (@profile(ray), F64(ray.x))
+  rounded(profile.white_light(x, profile.inverse_distance(x)) * @lamp.filter.overall)
 }
 
 pub fn total_at(beams: [Beam], point: Point) -> Int {
