@@ -1,0 +1,35 @@
+// A show as it's hung in one hall: the stage, the marks, the lamps and the cues.
+import ./light { Beam, Lamp, Percent }
+import ./space { Coordinate, Point }
+
+// In millimeters. The top leaves a plan's outermost cells well inside the hall.
+pub type StageLength = Int where 100 <= it <= 400_000
+
+// The stage is centered on x = 0, and runs back from y = 0. Light is measured at the height `face`.
+pub data Stage { width: StageLength, depth: StageLength, face: Coordinate }
+
+// Where an actor's face will be.
+pub data Mark { name: Text, point: Point }
+
+// In millilux.
+pub type Level = Int where 0 <= it <= 1_000_000_000
+
+// Lamps and marks are named by their places in the plot's lists.
+pub data Cue {
+  name: Text,
+  level: Level,
+  percents: Map<Size, Percent> = Map(),
+  marks: Set<Size> = Set(),
+}
+
+pub data Plot { stage: Stage, marks: List<Mark>, lamps: List<Lamp>, cues: List<Cue> }
+
+// Every lamp as the cue sets it. One that it doesn't name is off.
+pub fn Plot.beams_in(self, cue: Cue) -> List<Beam> {
+  List.filled_by(@lamps.size, i => Beam { lamp: @lamps[i], percent: cue.percents.get(i) else 0 })
+}
+
+// The marks that a cue names, or all of them if it names none.
+pub fn Plot.marks_in(self, cue: Cue) -> List<Mark> {
+  if cue.marks.is_empty() { @marks } else { cue.marks.map(i => @marks[i]) }
+}

@@ -1,0 +1,197 @@
+// Builds a plot from its statements. They're taken a kind at a time, so a name can be used before
+// the line or the file that gives it.
+import codec
+import unicode
+import ./cone { Shutter, Side }
+import ./light { Color, Focus, Lamp }
+import ./plot { Cue, Mark, Plot, Stage }
+import ./space { Coordinate, Point, max_coordinate }
+import ./statement { Keyword, Mistake, Number, Statement, shown }
+
+// This many of the strongest lamps still add up to less than 2^63 millilux.
+const max_lamps = 1_000_000
+
+// The names of one kind, each with its place in the plot's list.
+type Names { kind: Keyword, places: Map<Text, Size> = Map() }
+
+fn Names.add(edit self, name: Str, statement: Statement) {
+  if @places.has(name) {
+    fail statement.mistake("there's already a {@kind.name} named '{name}'")
+  }
+
+  @places[name] = @places.size
+}
+
+fn Names.find(self, name: Str, statement: Statement) -> Size {
+  @places.get(name) else fail statement.mistake("there's no {@kind.name} named '{name}'")
+}
+
+pub fn plot_of(statements: [Statement]) -> Plot {
+  stage = stage_of(statements)
+
+  var marks = List<Mark>(), mark_names = Names { kind: :mark }
+  for statement in statements {
+    if statement.keyword is not :mark { continue }
+    mark_names.add(statement.only_name(), statement)
+    marks.push(mark_of(statement, stage))
+  }
+
+  var lamps = List<Lamp>(), lamp_names = Names { kind: :lamp }
+  for statement in statements {
+    if statement.keyword is not :lamp { continue }
+    if lamps.size == max_lamps {
+      fail statement.mistake("a plot can't have over a million lamps")
+    }
+
+    lamp_names.add(statement.only_name(), statement)
+    lamps.push(Lamp(statement.only_name(), focus_of(statement, marks, mark_names)))
+  }
+
+  Plot { stage, marks, lamps, cues: cues_of(statements, lamp_names, mark_names) }
+}
+
+fn stage_of(statements: [Statement]) -> Stage {
+  stages = statements.filter(statement => statement.keyword is :stage)
+  statement = stages.first() else fail Mistake { place: none, problem: "the plot has no stage" }
+  if stages.size > 1 { fail stages[1].mistake("there's already a stage") }
+  if not statement.names.is_empty() { fail statement.mistake("'stage' takes no name") }
+
+  statement.allow(["width", "depth", "face"])
+  Stage {
+    width: statement.number("width", 0.1, 400).units,
+    depth: statement.number("depth", 0.1, 400).units,
+    face: statement.number("face", 0, 400, default: 1.6).units,
+  }
+}
+
+fn mark_of(statement: Statement, stage: Stage) -> Mark {
+  statement.allow(["at"])
+  [x, y] = coordinates(statement, "at") else fail statement.mistake("a mark needs at=X,Y")
+  if 2 * x.abs() > stage.width or y < 0 or y > stage.depth {
+    fail statement.mistake("the mark '{statement.only_name()}' is off the stage")
+  }
+
+  Mark { name: statement.only_name(), point: Point { x, y, z: stage.face } }
+}
+
+fn coordinates(statement: Statement, key: Str) -> List<Coordinate> {
+  limit = Number.units(max_coordinate)
+  var numbers = List<Coordinate>()
+  for part in statement.required(key).split(',') {
+    numbers.push(statement.number_in(key, part, -limit, limit).units)
+  }
+
+  numbers
+}
+
+fn point_of(statement: Statement, key: Str) -> Point {
+  [x, y, z] = coordinates(statement, key) else fail statement.mistake("a lamp needs {key}=X,Y,Z")
+  Point { x, y, z }
+}
+
+fn focus_of(statement: Statement, marks: [Mark], mark_names: Names) -> Focus {
+  statement.allow([
+    "at", "aim", "beam", "soft", "candela", "color", "top", "right", "bottom", "left",
+  ])
+  position = point_of(statement, "at")
+  target = statement.required("aim")
+  aim = if target.has(',') {
+    point_of(statement, "aim")
+  } else {
+    marks[mark_names.find(target, statement)].point
+  }
+
+  if aim == position { fail statement.mistake("a lamp can't be aimed at itself") }
+
+  angle = statement.number("beam", 1, 179)
+  soft = statement.number("soft", 0, 89.5, default: 0)
+  if soft * 2 > angle {
+    fail statement.mistake("soft= can't be more than half of beam={shown(angle)}")
+  }
+
+  Focus {
+    position,
+    aim,
+    angle: F64(angle),
+    soft: F64(soft),
+    shutters: Side.all.filter_map(side => shutter_of(statement, side)),
+    candela: statement.whole_number("candela", 10_000_000),
+    color: color_of(statement),
+  }
+}
+
+fn shutter_of(statement: Statement, side: Side) -> Shutter? {
+  setting = try statement.setting(side.name)
+  (cut, turn) = setting.cut(',')
+  Shutter {
+    side,
+    cut: F64(statement.number_in(side.name, cut, -90, 90)),
+    turn: F64(statement.number_in(side.name, turn else "0", -180, 180)),
+  }
+}
+
+fn color_of(statement: Statement) -> Color {
+  text = statement.setting("color") else "ffffff"
+  some([red, green, blue]) = codec.from_hex(text.trim_prefix("#"))
+    else fail statement.mistake("color= needs six hex digits, such as ffd9b0, not '{text}'")
+
+  Color { red, green, blue }
+}
+
+fn cues_of(statements: [Statement], lamp_names: Names, mark_names: Names) -> List<Cue> {
+  var cues = List<Cue>(), cue_names = Names { kind: :cue }, last_cue_file: Text? = none
+  for statement in statements {
+    match statement.keyword {
+      :stage | :mark | :lamp => {}
+      :cue => {
+        statement.allow(["level"])
+
+        // A cue names its picture's file, and some disks ignore case.
+        cue_names.add(unicode.name_key(statement.only_name()), statement)
+        cues.push(Cue {
+          name: statement.only_name(),
+          level: statement.number("level", 0, 1_000_000).units,
+        })
+
+        last_cue_file = statement.place.file
+      }
+      :on => {
+        check_in_cue(statement, last_cue_file)
+        turn_on(edit cues[cues.size - 1], statement, lamp_names)
+      }
+      :marks => {
+        check_in_cue(statement, last_cue_file)
+        statement.allow([])
+        for name in statement.names {
+          cues[cues.size - 1].marks.add(mark_names.find(name, statement))
+        }
+      }
+    }
+  }
+
+  if cues.is_empty() { fail Mistake { place: none, problem: "the plot has no cue" } }
+  cues
+}
+
+fn check_in_cue(statement: Statement, last_cue_file: Text?) {
+  keyword = statement.keyword.name
+  if last_cue_file != statement.place.file {
+    fail statement.mistake("'{keyword}' has to follow a cue")
+  }
+
+  if statement.names.is_empty() {
+    fail statement.mistake("'{keyword}' needs at least one name")
+  }
+}
+
+fn turn_on(edit cue: Cue, statement: Statement, lamp_names: Names) {
+  statement.allow(["at"])
+  percent = if statement.setting("at") is none { 100 } else { statement.whole_number("at", 100) }
+  for name in statement.names {
+    lamp = lamp_names.find(name, statement)
+
+    // If the later line won, the order of the lines would change the light.
+    if cue.percents.has(lamp) { fail statement.mistake("this cue has already set '{name}'") }
+    cue.percents[lamp] = percent
+  }
+}
