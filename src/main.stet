@@ -7,15 +7,19 @@ import ./plot { Cue, Plot }
 import ./reader
 import ./report
 import ./statement { Mistake, Statement, statements_of }
+import ./text_plan
 
 // Shows where actors would stand in the dark. The files are read as one plot, with a stage, marks,
 // lamps and cues. Exits with 1 if any mark is dim.
 data Options {
   files: List<cli.File> where it.size > 0,
   cue: List<Text>,  // report on this cue alone, or repeat it for several
+  brief: Bool,      // print the marks without the plans
 }
 
-Options is cli.Cli { files as "FILE", cue as "-c --cue NAME" }
+Options is cli.Cli {
+  files as "FILE", cue as "-c --cue NAME", brief as "-b --brief"
+}
 
 table Exit    | code: u8 {
   all_lit     | 0
@@ -53,7 +57,8 @@ fn run(options: Options) -> Exit {
     if readings.any(reading => reading.is_dim) { exit = :some_dim }
 
     gap = if i > 0 { "\n" } else { "" }
-    io.write_stdout("{gap}{report.heading(cue, readings)}\n{report.mark_list(cue, readings)}")
+    plan = if options.brief { "" } else { text_plan.draw(plot.stage, beams, cue.level, readings) }
+    io.write_stdout("{gap}{report.heading(cue, readings)}\n{plan}{report.mark_list(cue, readings)}")
   }
 
   exit

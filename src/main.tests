@@ -45,7 +45,7 @@ test "dim marks are listed with the lamps that reach them" with scenarios {
 
     """
   with_tool(() => {
-    expect run_command("hall show") == CommandResult { exit_code: 1, stdout: expected }
+    expect run_command("hall show --brief") == CommandResult { exit_code: 1, stdout: expected }
   })
 }
 

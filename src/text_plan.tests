@@ -1,0 +1,42 @@
+import ./meter
+import ./reader
+import ./statement { statements_of }
+
+fn plan_of(text: Str) -> List<Text> {
+  plot = reader.plot_of(statements_of("f", text))
+  cue = plot.cues[0]
+  beams = plot.beams_in(cue)
+  readings = meter.measure_all(beams, plot.marks, cue.level)
+  draw(plot.stage, beams, cue.level, readings).lines().map(line => Text(line))
+}
+
+// The cells are 100 mm by 200 mm. The lamp is 1 m above the faces, so x meters out it gives about
+// 1000 / (1 + x²) lux: 780 at 0.53 m, 390 at 1.25 m and 195 at 2.03 m.
+test "a plan shows the pool, its shutters and the marks, with upstage at the top" {
+  plan = plan_of("""
+    stage width=7.6 depth=0.6
+    lamp a at=0,0.3,2.6 aim=0,0.3,0 beam=140 candela=1000 left=45 top=5
+    mark hidden at=3.8,0
+    mark lit at=0,0.1
+    mark dark at=-3.8,0.6
+    cue one level=392
+      on a
+    """)
+  expect plan[1..4] == [
+    "  |!C!                                                                         |",
+    "  |                            +++++##########+++++++::::::::.......           |",
+    "  |                            +++++####(B)###+++++++::::::::.......        !A!|",
+  ]
+}
+
+test "a lit mark never hides a dim one, and a plan may be narrower than a tag" {
+  plan = plan_of("""
+    stage width=0.1 depth=40
+    lamp a at=0,2,3 aim=lit beam=1 candela=1000
+    mark dim at=0,2.1
+    mark lit at=0,2
+    cue one level=1
+      on a
+    """)
+  expect plan.has("  |!|") and not plan.has("  |(|")
+}
