@@ -3,6 +3,7 @@ import cli
 import io
 import system
 import ./meter
+import ./picture { Look }
 import ./plot { Cue, Plot }
 import ./reader
 import ./report
@@ -13,8 +14,11 @@ import ./text_plan
 // lamps and cues. Exits with 1 if any mark is dim.
 data Options {
   files: List<cli.File> where it.size > 0,
-  cue: List<Text>,  // report on this cue alone, or repeat it for several
-  brief: Bool,      // print the marks without the plans
+  cue: List<Text>,              // report on this cue alone, or repeat it for several
+  brief: Bool,                  // print the marks without the plans
+  out: cli.File?,               // save each plan in this folder too, as cue-NAME.png
+  size: picture.Pixels = 1200,  // pixels along the stage's longer side, at most
+  brighten: picture.Stops = 0,  // brighten the pictures by this many stops
 }
 
 Options is cli.Cli {
@@ -48,6 +52,18 @@ fn chosen_cues(plot: Plot, names: [Text]) -> List<Cue> {
   plot.cues.filter(cue => names.is_empty() or names.has(cue.name))
 }
 
+fn save_picture(folder: Path, cue: Cue, contents: [u8], inputs: [cli.File]) {
+  path: Path = "{folder}/cue-{cue.name}.png"
+  io.make_folders(folder)
+  for input in inputs {
+    if io.is_same_file(path, input.path()) {
+      fail Mistake { place: none, problem: "the picture of cue {cue.name} would replace {input}" }
+    }
+  }
+
+  io.save(path, contents, durable: false)
+}
+
 fn run(options: Options) -> Exit {
   plot = read_plot(options.files)
   var exit = Exit.all_lit
@@ -59,6 +75,16 @@ fn run(options: Options) -> Exit {
     gap = if i > 0 { "\n" } else { "" }
     plan = if options.brief { "" } else { text_plan.draw(plot.stage, beams, cue.level, readings) }
     io.write_stdout("{gap}{report.heading(cue, readings)}\n{plan}{report.mark_list(cue, readings)}")
+
+    if options.out is some(folder) {
+      look = Look { size: options.size, brighten: options.brighten }
+      save_picture(
+        folder.path(),
+        cue,
+        picture.draw(plot.stage, beams, cue, look).png(),
+        options.files,
+      )
+    }
   }
 
   exit

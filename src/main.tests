@@ -1,5 +1,7 @@
 // These tests run the real main on a simulated machine.
-import server/scenarios { CommandResult, run_command, start_command, write_file }
+import server/scenarios {
+  CommandResult, read_file, read_file_bytes, run_command, start_command, write_file,
+}
 
 // The lamps over the center are 4 m above the actors' faces, and 5 m from those who are 3 m out.
 const lamps = [
@@ -84,5 +86,31 @@ test "a report that's lost isn't taken for a verdict" with scenarios {
     process = start_command("hall show")
     process.close_output()
     expect process.wait_for_exit(1m) == 3
+  })
+}
+
+test "brightening changes the pictures, and never the report" with scenarios {
+  with_tool(() => {
+    write_file("hall", hall.replace("width=12", "width=120"))
+    plain = run_command("hall show")
+    expect run_command("hall show --size 200 --out plain") == plain
+    expect run_command("hall show --size 200 --out bright --brighten 10") == plain
+    for name in ["cue-dusk.png", "cue-spot.png"] {
+      expect read_file_bytes("plain/{name}") is some(bytes) and bytes[1..4] == "PNG".bytes
+      expect read_file_bytes("bright/{name}") is some(other)
+        and other != read_file_bytes("plain/{name}")
+    }
+  })
+}
+
+test "a picture that can't be saved is reported, and never replaces an input" with scenarios {
+  with_tool(() => {
+    write_file("hall", hall.replace("width=12", "width=120"))
+    expect run_command("hall show --size 200 --out hall").exit_code == 3
+
+    write_file("cue-dusk.png", show)
+    result = run_command("hall cue-dusk.png --size 200 --out .")
+    expect result.exit_code == 2 and result.stderr.contains("would replace cue-dusk.png")
+    expect read_file("cue-dusk.png") == show
   })
 }

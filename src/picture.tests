@@ -1,0 +1,45 @@
+import ./light { total_at }
+import ./samples { Sample }
+
+fn Canvas.color_at(self, x: Int, y: Int) -> Color {
+  at = 3 * (y * @width + x)
+  Color { red: @pixels[at], green: @pixels[at + 1], blue: @pixels[at + 2] }
+}
+
+const black = Color { red: 0, green: 0, blue: 0 }
+
+test "however bright the picture, stripes mark what's dim, and darkness stays black" (
+  sample: Sample,
+  brighten: Stops,
+) {
+  (stage, beams) = (Stage { width: 6000, depth: 300, face: 0 }, [sample.beam()])
+  cue = Cue { name: "one", level: 900_000 }
+  canvas = draw(stage, beams, cue, Look { size: 200, brighten })
+  layout = layout_of(stage, 200)
+  for y in 0..layout.grid.rows {
+    for x in 0..layout.grid.columns {
+      total = total_at(beams, layout.grid.row(y).point(x))
+      color = canvas.color_at(layout.left + x, layout.top + y)
+      if (x + y) % 7 == 0 and total < cue.level {
+        expect color == hatching
+      } else if not beams[0].lamp.cone.covers(layout.grid.row(y).point(x)) {
+        expect color == black
+      }
+    }
+  }
+}
+
+test "a row is striped below the level, and not at it" {
+  totals: List<Int> = [999, 0, 0, 0, 0, 0, 0, 1000]
+  var pixels = [u8(0); 24]
+  lit = raster.LitRow { totals, red: totals, green: totals, blue: totals }
+  paint_row(lit, 1000, gain_of(1000, each(-10, 0, 10)), 0, 1, edit pixels)
+  expect pixels[..3] == [hatching.red, hatching.green, hatching.blue]
+  expect pixels[21] == pixels[22] == pixels[23]
+}
+
+test "the level is a middle gray, and a stop doubles the light" {
+  expect tone(300_000, gain_of(300_000, 0)) == 124
+  expect tone(150_000, gain_of(300_000, 1)) == 124
+  expect tone(0, gain_of(1, 10)) == 0 and tone(1 << 60, gain_of(1, 10)) == 255
+}

@@ -1,0 +1,49 @@
+#!/usr/bin/env python3
+# Reads the built program's picture back with zlib, and checks it against a pool worked by hand.
+import os
+import struct
+import subprocess
+import zlib
+
+
+def read_png(path):
+    with open(path, "rb") as file:
+        contents = file.read()
+    assert contents[:8] == b"\x89PNG\r\n\x1a\n"
+    at, chunks = 8, []
+    while at < len(contents):
+        (size,) = struct.unpack_from(">I", contents, at)
+        chunk = contents[at + 4 : at + 8 + size]
+        assert struct.unpack_from(">I", contents, at + 8 + size) == (zlib.crc32(chunk),)
+        chunks.append((chunk[:4], chunk[4:]))
+        at += size + 12
+    assert chunks[0][0] == b"IHDR" and chunks[-1] == (b"IEND", b"")
+    width, height = struct.unpack_from(">II", chunks[0][1])
+    stream = zlib.decompress(b"".join(body for kind, body in chunks if kind == b"IDAT"))
+    stride = 3 * width + 1
+    assert len(stream) == stride * height
+    rows, above = [], bytes(stride - 1)
+    for start in range(0, len(stream), stride):
+        assert stream[start] == 2
+        above = bytes((a + b) % 256 for a, b in zip(above, stream[start + 1 : start + stride]))
+        rows.append(above)
+    return rows
+
+
+with open("plot", "w") as file:
+    file.write("""
+stage width=6 depth=6
+lamp a at=1,4,3.6 aim=1,4,0 beam=90 candela=1000 color=00ff00 left=0
+cue one level=0
+  on a
+""")
+subprocess.run([os.environ["PROGRAM"], "plot", "--out", "plans", "--size", "600"], check=True)
+rows = read_png("plans/cue-one.png")
+
+# A cell is 10 mm and the margin is 24 pixels. The pool is the right half of a 2 m circle.
+assert (len(rows[0]), len(rows)) == (3 * 648, 648)
+for row in range(600):
+    for column in range(600):
+        x, y = -2995 + 10 * column - 1000, 5995 - 10 * row - 4000
+        red, green, blue = rows[24 + row][3 * (24 + column) : 3 * (25 + column)]
+        assert red == blue == 0 and (green > 0) == (x > 0 and x * x + y * y < 2000**2), (x, y)
