@@ -14,7 +14,7 @@ import ./text_plan
 // lamps and cues. Exits with 1 if any mark is dim.
 data Options {
   files: List<cli.File> where it.size > 0,
-  cue: List<Text>,              // report on this cue alone, or repeat it for several
+  cue: List<Text>,              // report on this cue and no other
   brief: Bool,                  // print the marks without the plans
   out: cli.File?,               // save each plan in this folder too, as cue-NAME.png
   size: picture.Pixels = 1200,  // pixels along the stage's longer side, at most
@@ -22,7 +22,11 @@ data Options {
 }
 
 Options is cli.Cli {
-  files as "FILE", cue as "-c --cue NAME", brief as "-b --brief"
+  files as "FILE",
+  cue as "-c --cue NAME",
+  brief as "-b --brief",
+  out as "-o --out FOLDER",
+  brighten as "--brighten STOPS"
 }
 
 table Exit    | code: u8 {
@@ -81,7 +85,7 @@ fn run(options: Options) -> Exit {
       save_picture(
         folder.path(),
         cue,
-        picture.draw(plot.stage, beams, cue, look).png(),
+        picture.draw(plot.stage, beams, cue, readings, look).png(),
         options.files,
       )
     }

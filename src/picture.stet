@@ -1,10 +1,14 @@
 // Draws a plan in color, with the audience at the bottom.
 import arrays
 import ./canvas { Canvas, put_pixel }
+import ./font
 import ./grid { Grid }
 import ./light { Beam, Color }
+import ./meter { Reading }
 import ./plot { Cue, Level, Stage }
 import ./raster
+import ./report
+import ./space { Point }
 
 // The most pixels along the stage's longer side.
 pub type Pixels = Int where 200 <= it <= 8000
@@ -16,6 +20,8 @@ pub data Look { size: Pixels, brighten: Stops }
 
 const paper = Color { red: 24, green: 24, blue: 30 }
 const frame = Color { red: 130, green: 130, blue: 145 }
+const ink = Color { red: 235, green: 235, blue: 240 }
+const alarm = Color { red: 215, green: 30, blue: 45 }
 const hatching = Color { red: 120, green: 44, blue: 58 }
 
 // Where the stage is in the picture. Lines and lettering are `scale` pixels thick.
@@ -24,7 +30,7 @@ data Layout { grid: Grid, scale: Int, left: Int, top: Int, width: Size, height: 
 fn layout_of(stage: Stage, size: Pixels) -> Layout {
   grid = Grid(stage, size, size, stretch: 1)
   scale = size.ceil_div(600)
-  margin = 24 * scale
+  margin = 30 * scale
   width = max(grid.columns, 400 * scale) + 2 * margin
   Layout {
     grid,
@@ -36,20 +42,110 @@ fn layout_of(stage: Stage, size: Pixels) -> Layout {
   }
 }
 
-pub fn draw(stage: Stage, beams: [Beam], cue: Cue, look: Look) -> Canvas {
+pub fn draw(stage: Stage, beams: [Beam], cue: Cue, readings: [Reading], look: Look) -> Canvas {
   layout = layout_of(stage, look.size)
+  var canvas = draw_light(layout, beams, cue.level, look.brighten)
+  draw_rulers(edit canvas, layout, stage)
+  draw_marks(edit canvas, layout, readings)
+
+  scale = layout.scale
+  caption = "Audience side. Meters. Stripes are below the level."
+  brightened = if look.brighten == 0 { "" } else { " Stops: {look.brighten}" }
+  write_centered(
+    edit canvas,
+    report.heading(cue, readings),
+    layout.width / 2,
+    10 * scale,
+    scale,
+    ink,
+  )
+  write_centered(
+    edit canvas,
+    caption + brightened,
+    layout.width / 2,
+    layout.height - 12 * scale,
+    scale,
+    frame,
+  )
+  canvas
+}
+
+fn write_centered(edit canvas: Canvas, text: Str, x: Int, top: Int, scale: Int, color: Color) {
+  font.write(edit canvas, text, x - font.width_of(text) * scale / 2, top, scale, color)
+}
+
+// Numbers the front edge and the left side, as densely as there's room for.
+fn draw_rulers(edit canvas: Canvas, layout: Layout, stage: Stage) {
+  Layout { grid, scale, left, top, .. } = layout
+  room = 30 * scale * grid.cell_width
+  spacing = [1, 2, 5, 10, 20, 50].first_where(meters => 1000 * meters >= room) else 100
+  bottom = top + grid.rows
+
+  reach = stage.width / 2000 / spacing * spacing
+  for meters in -reach..=reach by spacing {
+    x = left + grid.column_at(1000 * meters)
+    canvas.fill(x - scale / 2, bottom, scale, 4 * scale, frame)
+    write_centered(edit canvas, "{meters}", x, bottom + 6 * scale, scale, frame)
+  }
+
+  for meters in 0..=stage.depth / 1000 by spacing {
+    y = top + grid.row_at(1000 * meters)
+    canvas.fill(left - 4 * scale, y - scale / 2, 4 * scale, scale, frame)
+    start = left - (6 + font.width_of("{meters}")) * scale
+    font.write(edit canvas, "{meters}", start, y - font.height * scale / 2, scale, frame)
+  }
+}
+
+fn Layout.pixel_at(self, point: Point) -> (Int, Int) {
+  (@left + @grid.column_at(point.x), @top + @grid.row_at(point.y))
+}
+
+// Each mark is a cross with a tag under it. The crosses go over all the tags, and dim marks go over
+// lit ones.
+fn draw_marks(edit canvas: Canvas, layout: Layout, readings: [Reading]) {
+  scale = layout.scale
+  ordered = readings.sorted_by(reading => reading.is_dim)
+  for reading in ordered {
+    (x, y) = layout.pixel_at(reading.mark.point)
+    tag = "{reading.mark.name} {reading.total / 1000}{if reading.is_dim { " dim" } else { "" }}"
+    width = (font.width_of(tag) + 4) * scale
+    left = max(min(x - width / 2, layout.width - width), 0)
+    canvas.fill(
+      left,
+      y + 7 * scale,
+      width,
+      (font.height + 4) * scale,
+      if reading.is_dim { alarm } else { paper },
+    )
+    font.write(edit canvas, tag, left + 2 * scale, y + 9 * scale, scale, ink)
+  }
+
+  for reading in ordered {
+    (x, y) = layout.pixel_at(reading.mark.point)
+    (outline, color) = if reading.is_dim { (ink, alarm) } else { (paper, ink) }
+    draw_cross(edit canvas, x, y, 11 * scale, 4 * scale, outline)
+    draw_cross(edit canvas, x, y, 9 * scale, 2 * scale, color)
+  }
+}
+
+fn draw_cross(edit canvas: Canvas, x: Int, y: Int, length: Int, thickness: Int, color: Color) {
+  canvas.fill(x - length / 2, y - thickness / 2, length, thickness, color)
+  canvas.fill(x - thickness / 2, y - length / 2, thickness, length, color)
+}
+
+fn draw_light(layout: Layout, beams: [Beam], level: Level, brighten: Stops) -> Canvas {
   Layout { grid, scale, left, top, width, height } = layout
   var canvas = Canvas(width, height, paper)
   canvas.fill(left - scale, top - scale, grid.columns + 2 * scale, grid.rows + 2 * scale, frame)
 
-  gain = gain_of(cue.level, look.brighten)
+  gain = gain_of(level, brighten)
   stride = 3 * width
   canvas.pixels[top * stride..(top + grid.rows) * stride].parallel_chunks(
     stride,
     (start, edit line) => {
       index = start / stride
       lit = raster.light_row(beams, grid.row(index))
-      paint_row(lit, cue.level, gain, index, scale, edit line[3 * left..3 * (left + grid.columns)])
+      paint_row(lit, level, gain, index, scale, edit line[3 * left..3 * (left + grid.columns)])
     },
   )
 

@@ -40,10 +40,10 @@ cue one level=0
 subprocess.run([os.environ["PROGRAM"], "plot", "--out", "plans", "--size", "600"], check=True)
 rows = read_png("plans/cue-one.png")
 
-# A cell is 10 mm and the margin is 24 pixels. The pool is the right half of a 2 m circle.
-assert (len(rows[0]), len(rows)) == (3 * 648, 648)
+# A cell is 10 mm and the margin is 30 pixels. The pool is the right half of a 2 m circle.
+assert (len(rows[0]), len(rows)) == (3 * 660, 660)
 for row in range(600):
     for column in range(600):
         x, y = -2995 + 10 * column - 1000, 5995 - 10 * row - 4000
-        red, green, blue = rows[24 + row][3 * (24 + column) : 3 * (25 + column)]
+        red, green, blue = rows[30 + row][3 * (30 + column) : 3 * (31 + column)]
         assert red == blue == 0 and (green > 0) == (x > 0 and x * x + y * y < 2000**2), (x, y)

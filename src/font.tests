@@ -1,0 +1,14 @@
+fn written(text: Str) -> Canvas {
+  var canvas = Canvas(30, 8, Color { red: 0, green: 0, blue: 0 })
+  write(edit canvas, text, 0, 0, 1, Color { red: 255, green: 255, blue: 255 })
+  canvas
+}
+
+test "no two glyphs are alike" {
+  expect glyphs.size == 46 and Set.of(glyphs.values()).size == 46
+}
+
+test "case and accents are dropped, and an unknown character shows" {
+  expect written("Zoé") == written("zoe") and width_of("Zoé") == 17
+  expect written("舞") == written("?")
+}
