@@ -17,3 +17,26 @@
    changes that.
 5. A dim mark is listed with every lamp that reaches it, and with no other.
 6. The plan shows at each spot the same light that a mark on that spot would get.
+
+## Other rules
+- A mark is measured at its exact position, and a plan's cell at its middle.
+- A total that equals the level passes. A cue with `level=0` flags nothing.
+- A dimmer is linear: 50% gives half the light. Nothing casts a shadow or reflects.
+- A point within 10 cm of a lamp gets the light that it would get at 10 cm.
+- A lamp that points straight up or down has its right on the audience's right. Pointing down, its
+  top is upstage.
+- A number has at most three decimals, and one with more is refused, not rounded. Candela and
+  percentages are whole.
+- The ranges keep the integer arithmetic exact, and input outside them is refused: positions within
+  500 m, a stage's sides from 0.1 to 400 m, `face` up to 400 m, `beam` from 1° to 179°, `soft` up to
+  half of `beam`, a shutter's cut within 90° and its turn within 180°, 10 million candela, a level of
+  a million lux, and a million lamps.
+- These are refused too: an unknown setting, a mark that's off the stage, a lamp that's set twice in
+  a cue, a name that's given twice, and cues whose names differ only in case.
+- A name is one word with no comma, slash or `=`. Pictures show it in capitals without accents, and
+  with `?` for a character that their font lacks.
+- `on` and `marks` belong to the last cue above them in the same file. Other lines can be in any order.
+- A mark's letter on a terminal plan is its place in that cue's list. A picture's tag rounds down to
+  whole lux.
+- A picture's cells are whole millimeters, so it can be smaller than `--size`. It replaces an older
+  picture of the same cue, but never an input.

@@ -22,7 +22,10 @@ const paper = Color { red: 24, green: 24, blue: 30 }
 const frame = Color { red: 130, green: 130, blue: 145 }
 const ink = Color { red: 235, green: 235, blue: 240 }
 const alarm = Color { red: 215, green: 30, blue: 45 }
-const hatching = Color { red: 120, green: 44, blue: 58 }
+
+// A stripe is a gray line beside a black one, so that it shows on light of any color.
+const hatching = Color { red: 72, green: 72, blue: 84 }
+const black = Color { red: 0, green: 0, blue: 0 }
 
 // Where the stage is in the picture. Lines and lettering are `scale` pixels thick.
 data Layout { grid: Grid, scale: Int, left: Int, top: Int, width: Size, height: Size }
@@ -161,11 +164,11 @@ fn paint_row(
   scale: Int,
   edit pixels: [u8],
 ) {
-  period = 7 * scale
+  period = 12 * scale
   var phase = index % period
   for i, total in lit.totals {
-    color = if total < level and phase < scale {
-      hatching
+    color = if total < level and phase < 2 * scale {
+      if phase < scale { hatching } else { black }
     } else {
       Color {
         red: tone(lit.red[i], gain),

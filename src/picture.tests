@@ -7,8 +7,6 @@ fn Canvas.color_at(self, x: Int, y: Int) -> Color {
   Color { red: @pixels[at], green: @pixels[at + 1], blue: @pixels[at + 2] }
 }
 
-const black = Color { red: 0, green: 0, blue: 0 }
-
 test "however bright the picture, stripes mark what's dim, and darkness stays black" (
   sample: Sample,
   brighten: Stops,
@@ -21,8 +19,8 @@ test "however bright the picture, stripes mark what's dim, and darkness stays bl
     for x in 0..layout.grid.columns {
       total = total_at(beams, layout.grid.row(y).point(x))
       color = canvas.color_at(layout.left + x, layout.top + y)
-      if (x + y) % 7 == 0 and total < cue.level {
-        expect color == hatching
+      if (x + y) % 12 < 2 and total < cue.level {
+        expect color == if (x + y) % 12 == 0 { hatching } else { black }
       } else if not beams[0].lamp.cone.covers(layout.grid.row(y).point(x)) {
         expect color == black
       }
@@ -31,12 +29,13 @@ test "however bright the picture, stripes mark what's dim, and darkness stays bl
 }
 
 test "a row is striped below the level, and not at it" {
-  totals: List<Int> = [999, 0, 0, 0, 0, 0, 0, 1000]
-  var pixels = [u8(0); 24]
+  totals: List<Int> = [999, 1000]
+  var pixels = [u8(0); 6]
   lit = raster.LitRow { totals, red: totals, green: totals, blue: totals }
-  paint_row(lit, 1000, gain_of(1000, each(-10, 0, 10)), 0, 1, edit pixels)
+  gain = gain_of(1000, each(-10, 0, 10))
+  paint_row(lit, 1000, gain, 0, 1, edit pixels)
   expect pixels[..3] == [hatching.red, hatching.green, hatching.blue]
-  expect pixels[21] == pixels[22] == pixels[23]
+  expect pixels[3..] == [tone(1000, gain); 3]
 }
 
 test "the level is a middle gray, and a stop doubles the light" {

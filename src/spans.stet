@@ -115,8 +115,8 @@ fn Span.inside_column(self, quadratic: Quadratic) -> Column? {
   if quadratic.is_inside(@end - 1) { return @end - 1 }
   if quadratic.a >= 0 { return none }
 
-  // The vertex is one quotient of exact numbers, so inside the row it's off by far less than the
-  // half column that could change which column is nearest. In a tie, both are tried.
+  // The vertex is one quotient of exact numbers, so inside the row it's off by far less than half
+  // a column, and the nearest column is one of these two.
   vertex = quadratic.column_at(-F64(quadratic.b) / F64(quadratic.a))
   before = vertex.floor().to_int_clamped(@start, @end - 1)
   if quadratic.is_inside(before) { return before }
