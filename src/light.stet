@@ -158,6 +158,4 @@ pub fn total_at(beams: [Beam], point: Point) -> Int {
 pub proof fn lamp_order_is_ignored(beams: [Beam], reordered: [Beam], point: Point) {
   require is_permutation(beams, reordered)
   claim total_at(beams, point) == total_at(reordered, point)
-
-  permutation_sum(beams, reordered, beam => beam.light_at(point))
 }
