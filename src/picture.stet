@@ -1,5 +1,4 @@
 // Draws a plan in color, with the audience at the bottom.
-import arrays
 import ./canvas { Canvas, put_pixel }
 import ./font
 import ./grid { Grid }
@@ -189,7 +188,7 @@ fn gain_of(level: Level, brighten: Stops) -> F32 {
 }
 
 const tone_steps = 8192
-const srgb_curve: [u8; tone_steps] = arrays.filled_by(i => srgb(F64(i) / F64(tone_steps - 1)))
+const srgb_curve: List<u8> = List.filled_by(tone_steps, i => srgb(F64(i) / F64(tone_steps - 1)))
 
 fn srgb(linear: F64) -> u8 {
   curved = if linear <= 0.0031308 { 12.92 * linear } else { 1.055 * linear.pow(1.0 / 2.4) - 0.055 }
