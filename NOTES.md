@@ -32,7 +32,7 @@
   half of `beam`, a shutter's cut within 90° and its turn within 180°, 10 million candela, a level of
   a million lux, and a million lamps.
 - These are refused too: an unknown setting, a mark that's off the stage, a lamp that's set twice in
-  a cue, a name that's given twice, and cues whose names differ only in case.
+  a cue, two lamps or two marks with one name, and cues whose names differ only in case.
 - A name is one word with no comma, slash or `=`. Pictures show it in capitals without accents, and
   with `?` for a character that their font lacks.
 - `on` and `marks` belong to the last cue above them in the same file. Other lines can be in any order.

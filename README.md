@@ -58,7 +58,7 @@ A lamp gives candela × dimmer × filter × fade ÷ distance² lux, rounded once
 A lamp's angles are turned into integers once. These are proved for every lamp in that form:
 
 - A mark's total is the exact sum of each lamp's millilux, in whatever order the lamps come.
-- A lamp gives a mark nothing if it's behind the lamp, beyond a shutter or outside the cone.
+- A mark gets nothing from a lamp if it's behind that lamp, beyond its shutters or outside its cone.
 - No lamp's span on a plan goes behind it or beyond its shutters, and a cell's total is 0 unless it's
   in front of some lamp and within that lamp's shutters.
 - Each mark that's measured is flagged exactly when its total is below the level. Measuring isn't
