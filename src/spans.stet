@@ -2,7 +2,9 @@
 //
 // What a lamp covers is convex, so it crosses a row in one span. The plane of the lens and each
 // shutter give a linear bound on the column, and the cone gives a quadratic one.
-import ./cone { Cone, clears_shutters, is_in_front, one, rounding_margin }
+part proofs/spans
+
+import ./cone { Cone, along, clears_shutters, is_in_angle, is_in_front, one, rounding_margin }
 import ./space { Point, max_coordinate }
 
 pub type Column = Int where 0 <= it <= 2 * max_coordinate + 1
@@ -24,23 +26,35 @@ pub data Span { start: Column, end: Column } where start <= end
 const empty = Span { start: 0, end: 0 }
 
 pub fn span_of(cone: Cone, row: Row) -> Span {
+  claim terminates
   claim result.end <= row.size
   claim every column in result.start..result.end {
     is_in_front(cone, row.point(column)) and clears_shutters(cone, row.point(column))
   }
 
-  tested claim every column in 0..row.size {
+  // The span has every column that the cone covers, and no other.
+  claim every column in 0..row.size {
     (result.start <= column < result.end) == cone.covers(row.point(column))
   }
 
   ray = cone.apex.to(row.start)
   var span = Span { start: 0, end: row.size }
   span = span.where_positive(cone.axis.dot(ray), cone.axis.x, row.step)
-  for blade in cone.blades {
+  for i, blade in cone.blades {
+    invariant span.end <= row.size
+    invariant every column in 0..row.size {
+      (span.start <= column < span.end)
+        == (is_in_front(cone, row.point(column)) and every done in cone.blades[..i] {
+          along(done.x, done.y, done.z, cone, row.point(column)) > rounding_margin
+        })
+    }
+
     span = span.where_positive(blade.clearance(ray) - rounding_margin, blade.x, row.step)
   }
 
-  span.within_cone(quadratic_of(cone, row))
+  quadratic = quadratic_of(cone, row)
+  prove has_no_gap(quadratic, span) by { front_has_no_gap(cone, row, quadratic, span) }
+  span.within_cone(quadratic)
 }
 
 // The part of the span in which `first + slope * step * column` is positive.
@@ -67,7 +81,17 @@ fn Span.where_positive(self, first: Int, slope: Int, step: Step) -> Span {
 // A cone's `insideness` along a row, as a·x² + 2b·x + c, where x is measured from the lamp.
 data Quadratic { a: i128, b: i128, c: i128, first_x: Int, step: Step }
 
+spec fn value_at(quadratic: Quadratic, column: Int) -> Int {
+  x = quadratic.first_x + column * quadratic.step
+  (quadratic.a * x + 2 * quadratic.b) * x + quadratic.c
+}
+
 fn quadratic_of(cone: Cone, row: Row) -> Quadratic {
+  claim is_quadratic_of(result, cone, row)
+  claim every column in 0..row.size {
+    (value_at(result, column) > 0) == is_in_angle(cone, row.point(column))
+  }
+
   ray = cone.apex.to(row.start)
   axis = cone.axis
   depth = axis.y * ray.y + axis.z * ray.z
@@ -82,6 +106,8 @@ fn quadratic_of(cone: Cone, row: Row) -> Quadratic {
 }
 
 fn Quadratic.is_inside(self, column: Int) -> Bool {
+  claim result == (value_at(self, column) > 0)
+
   x = @first_x + column * @step
   (@a * x + 2 * @b) * x + @c > 0
 }
@@ -89,39 +115,79 @@ fn Quadratic.is_inside(self, column: Int) -> Bool {
 // Narrows a span that's all in front of the lamp. Floating point guesses each end, and exact tests
 // then move it to the true one, so a bad guess only costs time.
 fn Span.within_cone(self, quadratic: Quadratic) -> Span {
+  proved require has_no_gap(quadratic, self)
   claim result == empty or (@start <= result.start and result.end <= @end)
+  claim every column in @start..@end {
+    (result.start <= column < result.end) == (value_at(quadratic, column) > 0)
+  }
 
   seed = @inside_column(quadratic) else return empty
   (entry, exit) = quadratic.estimated_crossings()
 
   var start = entry.ceil().to_int_clamped(@start, seed)
   while start < seed and not quadratic.is_inside(start) { start += 1 }
-  while start > @start and quadratic.is_inside(start - 1) { start -= 1 }
+  while start > @start and quadratic.is_inside(start - 1) {
+    invariant start <= seed and value_at(quadratic, start) > 0
+
+    start -= 1
+  }
 
   var last = exit.floor().to_int_clamped(seed, @end - 1)
   while last > seed and not quadratic.is_inside(last) { last -= 1 }
-  while last < @end - 1 and quadratic.is_inside(last + 1) { last += 1 }
+  while last < @end - 1 and quadratic.is_inside(last + 1) {
+    invariant last >= seed and value_at(quadratic, last) > 0
 
+    last += 1
+  }
+
+  prove start <= seed <= last
+  prove value_at(quadratic, start) > 0
+  prove value_at(quadratic, last) > 0
+  prove start == @start or value_at(quadratic, start - 1) <= 0
+  prove last == @end - 1 or value_at(quadratic, last + 1) <= 0
   Span { start, end: last + 1 }
 }
 
 // Finds a column that's inside the cone, if any is. A quadratic is highest at an end of the span,
 // or next to its vertex.
 fn Span.inside_column(self, quadratic: Quadratic) -> Column? {
-  claim if result is some(column) { @start <= column < @end }
+  claim if result is some(column) { @start <= column < @end and value_at(quadratic, column) > 0 }
+  claim if result is none {
+    every column in @start..@end { value_at(quadratic, column) <= 0 }
+  }
 
   if @start == @end { return none }
   if quadratic.is_inside(@start) { return @start }
   if quadratic.is_inside(@end - 1) { return @end - 1 }
-  if quadratic.a >= 0 { return none }
+  if quadratic.a >= 0 {
+    prove every column in @start..@end { value_at(quadratic, column) <= 0 } by {
+      between(quadratic, @start, column, @end - 1)
+    }
 
-  // The vertex is one quotient of exact numbers, so inside the row it's off by far less than half
-  // a column, and the nearest column is one of these two.
-  vertex = quadratic.column_at(-F64(quadratic.b) / F64(quadratic.a))
-  before = vertex.floor().to_int_clamped(@start, @end - 1)
+    return none
+  }
+
+  vertex = quadratic.column_before_vertex()
+  before = Int(vertex.clamp(@start, @end - 1))
   if quadratic.is_inside(before) { return before }
   if before + 1 < @end and quadratic.is_inside(before + 1) { return before + 1 }
+  prove every column in @start..@end { value_at(quadratic, column) <= 0 } by {
+    difference(quadratic, vertex, before)
+    difference(quadratic, vertex + 1, before + 1)
+    difference(quadratic, vertex + 1, before)
+    falls_from(quadratic, before, column)
+    falls_from(quadratic, before + 1, column)
+  }
+
   none
+}
+
+// The last column that isn't to the right of the vertex. It may be far outside the row.
+fn Quadratic.column_before_vertex(self) -> i128 {
+  require @a < 0
+  claim slope_at(self, result) >= 0 and slope_at(self, result + 1) < 0
+
+  (@a * @first_x + @b).floor_div(-@a * @step)
 }
 
 fn Quadratic.column_at(self, x: F64) -> F64 { (x - F64(@first_x)) / F64(@step) }

@@ -24,6 +24,12 @@ test "a downlight's circle, worked by hand" {
   expect span_of(cone, row_at(0, 10_000)) == empty
 }
 
+test "a pool that's narrower than a step is found on either side of its middle" {
+  (x, span) = each((-51, Span { start: 99, end: 100 }), (-49, Span { start: 100, end: 101 }))
+  expect span_of(Cone(at(x, 0, 50), at(x, 0, 0), 90.0, []), row_at(0, 0)) == span
+  expect span_of(Cone(at(-50, 0, 50), at(-50, 0, 0), 90.0, []), row_at(0, 0)) == empty
+}
+
 test "a side light at face height lights one way, and not its mirror image" {
   rightward = Cone(at(0, 0, 0), at(1000, 0, 0), 90.0, [])
   expect span_of(rightward, row_at(0, 0)) == Span { start: 101, end: 201 }
@@ -43,6 +49,16 @@ test "shutters cut a span from both ends, and can close it" {
   expect span_of(cone, row_at(0, 0)) == Span { start: 101, end: 140 }
   closed = Cone(at(0, 0, 4000), at(0, 0, 0), 170.0, [left, Shutter { side: :right, cut: 0.0 }])
   expect span_of(closed, row_at(0, 0)) == empty
+}
+
+test "rows at the far corners of the largest hall don't overflow" {
+  corner = at(each(-500_000, 500_000), each(-500_000, 500_000), each(-500_000, 500_000))
+  cone = Cone(corner, at(-corner.x, -corner.y, -corner.z), each(1.0, 179.0), [])
+  expect_exact_span(cone, Row {
+    start: at(-500_000, -corner.y, -corner.z),
+    step: 100_000,
+    size: 11,
+  })
 }
 
 test "a span has just the covered columns" (sample: Sample, spot: Spot) {
