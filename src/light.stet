@@ -3,7 +3,7 @@
 // One lamp's share is worked out in floating point and rounded once, to a whole millilux. Only
 // integers are ever added, so the order of the lamps can't change a total.
 import ./cone { Cone, Shutter, clears_shutters, is_in_angle, is_in_front, one }
-import ./space { Offset, Point, Vector }
+import ./space { Distance, Offset, Point, Vector }
 
 pub type Candela = Int where 0 <= it <= 10_000_000
 pub type Percent = Int where 0 <= it <= 100
@@ -130,6 +130,11 @@ pub inline fn Profile.white_light(self, x: F64, inverse_distance: F64) -> F64 {
   @peak * softened * falloff * falloff
 }
 
+// The same, a whole number of millimeters from the lamp.
+pub fn Profile.white_light_at(self, x: Distance) -> F64 {
+  @white_light(F64(x), @inverse_distance(F64(x)))
+}
+
 // Rounds a Millilux that's held in a float. Adding 2^52 leaves the nearest integer in the low bits,
 // which vector instructions can reach where they have no conversion to 64 bits.
 pub inline fn rounded(millilux: F64) -> Millilux {
@@ -140,11 +145,16 @@ pub fn Beam.light_at(self, point: Point) -> Millilux {
   claim if not is_in_front(@lamp.cone, point) { result == 0 }
   claim if not clears_shutters(@lamp.cone, point) { result == 0 }
   claim if not is_in_angle(@lamp.cone, point) { result == 0 }
+  claim if @percent == 0 { result == 0 }
 
-  if not @lamp.cone.covers(point) { return 0 }
+  @light_through(@lamp.filter.overall, point)
+}
+
+// The light that's left after a filter that lets the part `passed` through.
+pub fn Beam.light_through(self, passed: F64, point: Point) -> Millilux {
+  if @percent == 0 or not @lamp.cone.covers(point) { return 0 }
   ray = @lamp.cone.apex.to(point)
-  (profile, x) = (@profile(ray), F64(ray.x))
-  rounded(profile.white_light(x, profile.inverse_distance(x)) * @lamp.filter.overall)
+  rounded(@profile(ray).white_light_at(ray.x) * passed)
 }
 
 pub fn total_at(beams: [Beam], point: Point) -> Int {
