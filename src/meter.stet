@@ -25,6 +25,14 @@ fn measure(beams: [Beam], mark: Mark, level: Level) -> Reading {
   claim result.reaches.map(reach => reach.lamp)
     == beams.filter(beam => beam.lamp.cone.covers(mark.point)).map(beam => beam.lamp.name)
 
+  // Each is listed with its own dimmer, its own light, and the light that it would give at full.
+  claim every i, beam in beams.filter(each => each.lamp.cone.covers(mark.point)) {
+    reach = result.reaches[i]
+    reach.percent == beam.percent
+      and reach.light == beam.light_at(mark.point)
+      and reach.light_at_full == Beam { lamp: beam.lamp, percent: 100 }.light_at(mark.point)
+  }
+
   // The lamps that are listed account for all of the mark's light.
   claim result.reaches.sum(reach => reach.light) == result.total
 

@@ -26,10 +26,22 @@ pub data Plot { stage: Stage, marks: List<Mark>, lamps: List<Lamp>, cues: List<C
 
 // Every lamp as the cue sets it. One that it doesn't name is off.
 pub fn Plot.beams_in(self, cue: Cue) -> List<Beam> {
+  claim result.size == @lamps.size
+  claim every i, beam in result {
+    identical(beam.lamp, @lamps[i])
+      and if cue.percents.has(i) { beam.percent == cue.percents[i] } else { beam.percent == 0 }
+  }
+
   List.filled_by(@lamps.size, i => Beam { lamp: @lamps[i], percent: cue.percents.get(i) else 0 })
 }
 
 // The marks that a cue names, or all of them if it names none.
 pub fn Plot.marks_in(self, cue: Cue) -> List<Mark> {
+  claim if cue.marks.is_empty() { result == @marks } else { result.size == cue.marks.size }
+  claim every place in cue.marks { place < @marks.size and result.has(@marks[place]) }
+  claim every mark in result {
+    cue.marks.is_empty() or any place in cue.marks { @marks.get(place) == mark }
+  }
+
   if cue.marks.is_empty() { @marks } else { cue.marks.map(i => @marks[i]) }
 }
