@@ -26,11 +26,53 @@ fn Names.find(self, name: Str, statement: Statement) -> Size {
   @places.get(name) else fail statement.mistake("there's no {@kind.name} named '{name}'")
 }
 
+// Each name leads to the mark that has it.
+spec fn lead_to(names: Names, marks: [Mark]) -> Bool {
+  names.places.size == marks.size
+    and every name, place in names.places { place < marks.size and marks[place].name == name }
+}
+
+// The place in the plot's list of the last cue that's above a statement.
+spec fn cue_above(statements: [Statement], at: Int) -> Int {
+  require 0 <= at <= statements.size
+
+  statements[..at].count(statement => statement.keyword is :cue) - 1
+}
+
+spec fn has_marks(cue: Cue, wanted: [Text], mark_names: Names) -> Bool {
+  every name in wanted {
+    mark_names.places.get(name) is some(place) and cue.marks.has(place)
+  }
+}
+
+// Every `marks` line before `end` has been added to its cue.
+spec fn keep_marks(cues: [Cue], statements: [Statement], end: Int, mark_names: Names) -> Bool {
+  0 <= end <= statements.size and every at in 0..end {
+    if statements[at].keyword is :marks {
+      cues.get(cue_above(statements, at)) is some(cue)
+        and has_marks(cue, statements[at].names, mark_names)
+    }
+  }
+}
+
 pub fn plot_of(statements: [Statement]) -> Plot {
+  // Every mark that a `marks` line names is checked in the cue above that line.
+  claim if succeeds {
+    every at, statement in statements {
+      if statement.keyword is :marks {
+        result.cues.get(cue_above(statements, at)) is some(cue) and every name in statement.names {
+          any place in cue.marks { result.marks.get(place) is some(mark) and mark.name == name }
+        }
+      }
+    }
+  }
+
   stage = stage_of(statements)
 
   var marks = List<Mark>(), mark_names = Names { kind: :mark }
   for statement in statements {
+    invariant lead_to(mark_names, marks)
+
     if statement.keyword is not :mark { continue }
     mark_names.add(statement.only_name(), statement)
     marks.push(mark_of(statement, stage))
@@ -139,8 +181,13 @@ fn color_of(statement: Statement) -> Color {
 }
 
 fn cues_of(statements: [Statement], lamp_names: Names, mark_names: Names) -> List<Cue> {
+  claim if succeeds { keep_marks(result, statements, statements.size, mark_names) }
+
   var cues = List<Cue>(), cue_names = Names { kind: :cue }, last_cue_file: Text? = none
-  for statement in statements {
+  for at, statement in statements {
+    invariant cues.size == cue_above(statements, at) + 1
+    invariant keep_marks(cues, statements, at, mark_names)
+
     match statement.keyword {
       :stage | :mark | :lamp => {}
       :cue => {
@@ -161,10 +208,7 @@ fn cues_of(statements: [Statement], lamp_names: Names, mark_names: Names) -> Lis
       }
       :marks => {
         check_in_cue(statement, last_cue_file)
-        statement.allow([])
-        for name in statement.names {
-          cues[cues.size - 1].marks.add(mark_names.find(name, statement))
-        }
+        add_marks(edit cues[cues.size - 1], statement, mark_names)
       }
     }
   }
@@ -184,7 +228,17 @@ fn check_in_cue(statement: Statement, last_cue_file: Text?) {
   }
 }
 
+fn add_marks(edit cue: Cue, statement: Statement, mark_names: Names) {
+  claim if succeeds { has_marks(cue, statement.names, mark_names) }
+  claim every place in old cue.marks { cue.marks.has(place) }
+
+  statement.allow([])
+  for name in statement.names { cue.marks.add(mark_names.find(name, statement)) }
+}
+
 fn turn_on(edit cue: Cue, statement: Statement, lamp_names: Names) {
+  claim identical(cue.marks, old cue.marks)
+
   statement.allow(["at"])
   percent = if statement.setting("at") is none { 100 } else { statement.whole_number("at", 100) }
   for name in statement.names {
