@@ -1,5 +1,7 @@
 // Builds a plot from its statements. They're taken a kind at a time, so a name can be used before
 // the line or the file that gives it.
+part proofs/reader
+
 import codec
 import unicode
 import ./cone { Shutter, Side }
@@ -26,12 +28,6 @@ fn Names.find(self, name: Str, statement: Statement) -> Size {
   @places.get(name) else fail statement.mistake("there's no {@kind.name} named '{name}'")
 }
 
-// Each name leads to the mark that has it.
-spec fn lead_to(names: Names, marks: [Mark]) -> Bool {
-  names.places.size == marks.size
-    and every name, place in names.places { place < marks.size and marks[place].name == name }
-}
-
 // The place in the plot's list of the last cue that's above a statement.
 spec fn cue_above(statements: [Statement], at: Int) -> Int {
   require 0 <= at <= statements.size
@@ -39,20 +35,13 @@ spec fn cue_above(statements: [Statement], at: Int) -> Int {
   statements[..at].count(statement => statement.keyword is :cue) - 1
 }
 
-spec fn has_marks(cue: Cue, wanted: [Text], mark_names: Names) -> Bool {
-  every name in wanted {
-    mark_names.places.get(name) is some(place) and cue.marks.has(place)
-  }
-}
-
-// Every `marks` line before `end` has been added to its cue.
-spec fn keep_marks(cues: [Cue], statements: [Statement], end: Int, mark_names: Names) -> Bool {
-  0 <= end <= statements.size and every at in 0..end {
-    if statements[at].keyword is :marks {
-      cues.get(cue_above(statements, at)) is some(cue)
-        and has_marks(cue, statements[at].names, mark_names)
+spec fn is_on_at(statement: Statement, percent: Int) -> Bool {
+  statement.keyword is :on
+    and if statement.setting("at") is some(text) {
+      text.to_int() == percent
+    } else {
+      percent == 100
     }
-  }
 }
 
 pub fn plot_of(statements: [Statement]) -> Plot {
@@ -67,11 +56,38 @@ pub fn plot_of(statements: [Statement]) -> Plot {
     }
   }
 
+  // Every lamp that an `on` line names is set as that line says, and no other lamp is set.
+  claim if succeeds {
+    every at, statement in statements {
+      if statement.keyword is :on {
+        result.cues.get(cue_above(statements, at)) is some(cue) and every name in statement.names {
+          any place, percent in cue.percents {
+            result.lamps.get(place) is some(lamp)
+              and lamp.name == name
+              and is_on_at(statement, percent)
+          }
+        }
+      }
+    }
+  }
+
+  claim if succeeds {
+    every i, cue in result.cues {
+      every place, _ in cue.percents {
+        result.lamps.get(place) is some(lamp) and any at, statement in statements {
+          statement.keyword is :on
+            and cue_above(statements, at) == i
+            and statement.names.has(lamp.name)
+        }
+      }
+    }
+  }
+
   stage = stage_of(statements)
 
   var marks = List<Mark>(), mark_names = Names { kind: :mark }
   for statement in statements {
-    invariant lead_to(mark_names, marks)
+    invariant lead_to(mark_names, marks.map(mark => mark.name))
 
     if statement.keyword is not :mark { continue }
     mark_names.add(statement.only_name(), statement)
@@ -80,6 +96,8 @@ pub fn plot_of(statements: [Statement]) -> Plot {
 
   var lamps = List<Lamp>(), lamp_names = Names { kind: :lamp }
   for statement in statements {
+    invariant lead_to(lamp_names, lamps.map(lamp => lamp.name))
+
     if statement.keyword is not :lamp { continue }
     if lamps.size == max_lamps {
       fail statement.mistake("a plot can't have over a million lamps")
@@ -182,11 +200,13 @@ fn color_of(statement: Statement) -> Color {
 
 fn cues_of(statements: [Statement], lamp_names: Names, mark_names: Names) -> List<Cue> {
   claim if succeeds { keep_marks(result, statements, statements.size, mark_names) }
+  claim if succeeds { keep_lamps(result, statements, statements.size, lamp_names) }
 
   var cues = List<Cue>(), cue_names = Names { kind: :cue }, last_cue_file: Text? = none
   for at, statement in statements {
     invariant cues.size == cue_above(statements, at) + 1
     invariant keep_marks(cues, statements, at, mark_names)
+    invariant keep_lamps(cues, statements, at, lamp_names)
 
     match statement.keyword {
       :stage | :mark | :lamp => {}
@@ -231,12 +251,20 @@ fn check_in_cue(statement: Statement, last_cue_file: Text?) {
 fn add_marks(edit cue: Cue, statement: Statement, mark_names: Names) {
   claim if succeeds { has_marks(cue, statement.names, mark_names) }
   claim every place in old cue.marks { cue.marks.has(place) }
+  claim identical(cue.percents, old cue.percents)
 
   statement.allow([])
   for name in statement.names { cue.marks.add(mark_names.find(name, statement)) }
 }
 
 fn turn_on(edit cue: Cue, statement: Statement, lamp_names: Names) {
+  proved require statement.keyword is :on
+  claim if succeeds { has_lamps(cue, statement, lamp_names) }
+  claim every place, percent in old cue.percents { cue.percents.get(place) == percent }
+  claim every place, _ in cue.percents {
+    (old cue.percents).has(place) or names_lamp(statement, place, lamp_names)
+  }
+
   claim identical(cue.marks, old cue.marks)
 
   statement.allow(["at"])
