@@ -4,7 +4,7 @@ import io
 import system
 import ./meter
 import ./picture { Look }
-import ./plot { Cue, Plot }
+import ./plot { Cue, Plot, has_dim_mark }
 import ./reader
 import ./report
 import ./statement { Mistake, Statement, statements_of }
@@ -68,27 +68,68 @@ fn save_picture(folder: Path, cue: Cue, contents: [u8], inputs: [cli.File]) {
   io.save(path, contents, durable: false)
 }
 
+// Prints a cue's report after `gap`, and saves its picture. Returns whether any mark is dim.
+fn show_cue(plot: Plot, cue: Cue, gap: Str, options: Options) -> Bool {
+  spec measured = meter.measure_all(plot.beams_in(cue), plot.marks_in(cue), cue.level)
+  claim if succeeds { result == has_dim_mark(plot, cue) }
+
+  // The report, the plan and the picture are all made from the cue's own lamps, level and readings.
+  claim if succeeds {
+    spec plan = if options.brief {
+      ""
+    } else {
+      text_plan.draw(plot.stage, plot.beams_in(cue), cue.level, measured)
+    }
+
+    io.printed()
+      == "{gap}{report.heading(cue, measured)}\n{plan}{report.mark_list(cue, measured)}".bytes
+  }
+
+  claim before picture.draw(stage, shown_beams, shown_cue, shown_readings, _) {
+    stage == plot.stage
+      and identical(shown_beams, plot.beams_in(cue))
+      and identical(shown_cue, cue)
+      and shown_readings == measured
+  }
+
+  beams = plot.beams_in(cue)
+  readings = meter.measure_all(beams, plot.marks_in(cue), cue.level)
+  plan = if options.brief { "" } else { text_plan.draw(plot.stage, beams, cue.level, readings) }
+  io.write_stdout("{gap}{report.heading(cue, readings)}\n{plan}{report.mark_list(cue, readings)}")
+
+  if options.out is some(folder) {
+    look = Look { size: options.size, brighten: options.brighten }
+    save_picture(
+      folder.path(),
+      cue,
+      picture.draw(plot.stage, beams, cue, readings, look).png(),
+      options.files,
+    )
+  }
+
+  readings.any(reading => reading.is_dim)
+}
+
+spec fn verdict_on(plot: Plot, cues: [Cue]) -> Exit {
+  if any cue in cues { has_dim_mark(plot, cue) } { :some_dim } else { :all_lit }
+}
+
 fn run(options: Options) -> Exit {
+  // The verdict is on every cue that was asked for, and doesn't depend on how they're drawn.
+  claim if succeeds {
+    any read_plot(_) returned plot {
+      asked = plot.cues.filter(cue => options.cue.is_empty() or options.cue.has(cue.name))
+      result == verdict_on(plot, asked)
+    }
+  }
+
   plot = read_plot(options.files)
   var exit = Exit.all_lit
-  for i, cue in chosen_cues(plot, options.cue) {
-    beams = plot.beams_in(cue)
-    readings = meter.measure_all(beams, plot.marks_in(cue), cue.level)
-    if readings.any(reading => reading.is_dim) { exit = :some_dim }
+  cues = chosen_cues(plot, options.cue)
+  for i, cue in cues {
+    invariant exit == verdict_on(plot, cues[..i])
 
-    gap = if i > 0 { "\n" } else { "" }
-    plan = if options.brief { "" } else { text_plan.draw(plot.stage, beams, cue.level, readings) }
-    io.write_stdout("{gap}{report.heading(cue, readings)}\n{plan}{report.mark_list(cue, readings)}")
-
-    if options.out is some(folder) {
-      look = Look { size: options.size, brighten: options.brighten }
-      save_picture(
-        folder.path(),
-        cue,
-        picture.draw(plot.stage, beams, cue, readings, look).png(),
-        options.files,
-      )
-    }
+    if show_cue(plot, cue, if i > 0 { "\n" } else { "" }, options) { exit = :some_dim }
   }
 
   exit
@@ -99,6 +140,11 @@ fn complain(exit: Exit, message: Str) -> u8 {
 }
 
 fn main() -> u8 {
+  claim if run returned :all_lit { result == 0 }
+  claim if run returned :some_dim { result == 1 }
+  claim if run failed _ { result >= 2 }
+  claim run called or cli.read failed _
+
   options = cli.read<Options>("pools") catch e { return cli.report(e) }
   exit = run(options) catch failure {
     return match failure {

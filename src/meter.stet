@@ -14,6 +14,10 @@ pub fn measure_all(beams: [Beam], marks: [Mark], level: Level) -> List<Reading> 
     result[i].mark == mark and result[i].is_dim == (total_at(beams, mark.point) < level)
   }
 
+  claim every i, mark in marks {
+    result[i].total == beams.sum(beam => beam.light_at(mark.point))
+  }
+
   claim every i, mark in marks { result[i] == measure(beams, mark, level) }
 
   marks.map(mark => measure(beams, mark, level))

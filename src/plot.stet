@@ -32,6 +32,10 @@ pub fn Plot.beams_in(self, cue: Cue) -> List<Beam> {
       and if cue.percents.has(i) { beam.percent == cue.percents[i] } else { beam.percent == 0 }
   }
 
+  claim every point: Point {
+    result.sum(beam => beam.light_at(point)) == light_in(self, cue, point)
+  }
+
   List.filled_by(@lamps.size, i => Beam { lamp: @lamps[i], percent: cue.percents.get(i) else 0 })
 }
 
@@ -44,4 +48,17 @@ pub fn Plot.marks_in(self, cue: Cue) -> List<Mark> {
   }
 
   if cue.marks.is_empty() { @marks } else { cue.marks.map(i => @marks[i]) }
+}
+
+// The sum of what each of the plot's lamps gives at a point, in a cue.
+pub spec fn light_in(plot: Plot, cue: Cue, point: Point) -> Int {
+  range_list(0, plot.lamps.size).sum(i => {
+    Beam { lamp: plot.lamps[i], percent: cue.percents.get(i) else 0 }.light_at(point)
+  })
+}
+
+pub spec fn has_dim_mark(plot: Plot, cue: Cue) -> Bool {
+  any place, mark in plot.marks {
+    (cue.marks.is_empty() or cue.marks.has(place)) and light_in(plot, cue, mark.point) < cue.level
+  }
 }
