@@ -12,14 +12,26 @@ pub fn heading(cue: Cue, readings: [Reading]) -> Text {
 
 // Has a line for each mark, and under a dim one, a line for each lamp that reaches it.
 pub fn mark_list(cue: Cue, readings: [Reading]) -> Text {
-  width = readings.map(reading => unicode.display_width(reading.mark.name)).max() else return ""
+  spec column = widest(readings.map(reading => reading.mark.name))
+
+  // No mark is left out, and just those that are dim are called so and have their lamps listed.
+  claim result.bytes == range_list(0, readings.size).flat_map(i => {
+    reading = readings[i]
+    mark_line(i, reading, column).bytes
+      + if reading.is_dim {
+        dim_note(cue.level - reading.total).bytes + lamp_list(reading.reaches).bytes
+      } else {
+        "\n".bytes
+      }
+  })
+
+  width = widest(readings.map(reading => reading.mark.name))
   var text = ""
   for i, reading in readings {
-    text.add(
-      "  {label(i)}  {unicode.pad_end(reading.mark.name, width)} {lux(reading.total).pad_start(14)}"
-    )
+    text.add(mark_line(i, reading, width))
     if reading.is_dim {
-      text.add("  DIM, {lux(cue.level - reading.total)} short\n{lamp_list(reading.reaches)}")
+      text.add(dim_note(cue.level - reading.total))
+      text.add(lamp_list(reading.reaches))
     } else {
       text.add("\n")
     }
@@ -28,24 +40,45 @@ pub fn mark_list(cue: Cue, readings: [Reading]) -> Text {
   text
 }
 
-// The brightest lamp comes first. Names settle ties, so the order of the plot's lines doesn't show.
+fn mark_line(index: Size, reading: Reading, width: Int) -> Text {
+  "  {label(index)}  {unicode.pad_end(reading.mark.name, width)} {lux(reading.total).pad_start(14)}"
+}
+
+fn dim_note(shortfall: Int) -> Text { "  DIM, {lux(shortfall)} short\n" }
+
 fn lamp_list(reaches: [Reach]) -> Text {
-  width = reaches.map(reach => unicode.display_width(reach.lamp)).max()
-    else return "       no lamp reaches it\n"
+  spec column = widest(reaches.map(reach => reach.lamp))
+
+  // Each lamp has one line, and there's no other.
+  claim reaches.is_empty()
+    or result.bytes == brightest_first(reaches).flat_map(reach => lamp_line(reach, column).bytes)
+
+  if reaches.is_empty() { return "       no lamp reaches it\n" }
+  width = widest(reaches.map(reach => reach.lamp))
   var text = ""
-  for reach in reaches.sorted_by(reach => (-reach.light, -reach.light_at_full, reach.lamp[..])) {
-    at_full = "would give {lux(reach.light_at_full)} at full"
-    share = match reach.percent {
-      0 => "is off, and {at_full}"
-      100 => "gives {lux(reach.light)} at full"
-      else => "gives {lux(reach.light)} at {reach.percent}%, and {at_full}"
-    }
-
-    text.add("       {unicode.pad_end(reach.lamp, width)} {share}\n")
-  }
-
+  for reach in brightest_first(reaches) { text.add(lamp_line(reach, width)) }
   text
 }
+
+// Names settle ties, so the order of the plot's lines doesn't show.
+fn brightest_first(reaches: [Reach]) -> List<Reach> {
+  claim is_permutation(result, reaches)
+
+  reaches.sorted_by(reach => (-reach.light, -reach.light_at_full, reach.lamp[..]))
+}
+
+fn lamp_line(reach: Reach, width: Int) -> Text {
+  at_full = "would give {lux(reach.light_at_full)} at full"
+  share = match reach.percent {
+    0 => "is off, and {at_full}"
+    100 => "gives {lux(reach.light)} at full"
+    else => "gives {lux(reach.light)} at {reach.percent}%, and {at_full}"
+  }
+
+  "       {unicode.pad_end(reach.lamp, width)} {share}\n"
+}
+
+fn widest(names: [Text]) -> Int { names.map(name => unicode.display_width(name)).max() else 0 }
 
 // Every digit is shown, so a mark that's just short of the level never looks as if it met it.
 fn lux(millilux: Int) -> Text { "{Number.units(millilux)} lux" }
