@@ -1,3 +1,4 @@
+import ./samples { Sample }
 import ./statement { statements_of }
 
 fn read(text: Str) -> Plot { plot_of(statements_of("f", text)) }
@@ -62,6 +63,137 @@ test refusal {
   "on key at=5"                             => "this cue has already set 'key'"
   "on nobody"                               => "there's no lamp named 'nobody'"
   "marks"                                   => "'marks' needs at least one name"
+}
+
+// A plot with one line of each kind, in which the line that has this keyword is replaced.
+fn with_line(keyword: Str, line: Str) -> Text {
+  lines = [
+    "stage width=400 depth=400",
+    "mark m at=0,0",
+    "lamp l at=0,0,5 aim=0,0,0 beam=179 candela=1",
+    "cue c level=1",
+    "on l",
+    "marks m",
+  ]
+
+  lines
+    .map(each => if each.starts_with("{keyword} ") { line.replace("$", each) } else { Text(each) })
+    .join("\n")
+}
+
+fn problem_with(keyword: Str, line: Str) -> Text {
+  _ = read(with_line(keyword, line)) catch mistake { return mistake.problem }
+  "accepted"
+}
+
+table settings_of(keyword: Keyword) -> Str {
+  :stage => "width depth face"
+  :mark  => "at"
+  :lamp  => "at aim beam soft candela color top right bottom left"
+  :cue   => "level"
+  :on    => "at"
+  :marks => ""
+}
+
+test "every kind of line refuses a setting that's misspelled, or that belongs to another kind" {
+  for keyword in Keyword.all {
+    for key in Keyword.all.map(kind => settings_of(kind)).join(" ").words().list()
+        + ["lfet", "Left"] {
+      if settings_of(keyword).words().has(key) { continue }
+      expect problem_with(keyword.name, "$ {key}=1") == "'{keyword.name}' has no setting {key}="
+    }
+  }
+}
+
+test "a line with a word too many is refused, so a setting that lost its = isn't dropped" {
+  keyword = each("mark", "lamp", "cue")
+  expect problem_with(keyword, "$ left 5") == "'{keyword}' takes one name, with no spaces in it"
+  expect problem_with("stage", "$ face 1") == "'stage' takes no name"
+  expect problem_with("marks", "marks m n") == "there's no mark named 'n'"
+}
+
+// The ranges are those in NOTES.md.
+test "a number is accepted at both ends of its range, and refused just past them" {
+  lamp = "lamp l at=0,0,5 aim=0,0,0"
+  ranges: List<(Text, Text, Number, Number, Number)> = [
+    ("width", "stage depth=1 width=?", 0.1, 400, 0.001),
+    ("depth", "stage width=1 depth=?", 0.1, 400, 0.001),
+    ("face", "stage width=1 depth=1 face=?", 0, 400, 0.001),
+    ("at", "lamp l at=?,0,5 aim=m beam=9 candela=1", -500, 500, 0.001),
+    ("aim", "lamp l at=0,0,5 aim=0,?,0 beam=9 candela=1", -500, 500, 0.001),
+    ("beam", "{lamp} candela=1 beam=?", 1, 179, 0.001),
+    ("soft", "{lamp} candela=1 beam=179 soft=?", 0, 89.5, 0.001),
+    ("top", "{lamp} candela=1 beam=9 top=?", -90, 90, 0.001),
+    ("left", "{lamp} candela=1 beam=9 left=0,?", -180, 180, 0.001),
+    ("candela", "{lamp} beam=9 candela=?", 0, 10_000_000, 1),
+    ("level", "cue c level=?", 0, 1_000_000, 0.001),
+    ("at", "on l at=?", 0, 100, 1),
+  ]
+
+  for (key, line, low, high, step) in ranges {
+    keyword = line.cut(' ').0
+    for number in [low, high] {
+      expect problem_with(keyword, line.replace("?", shown(number))) == "accepted"
+    }
+
+    for number in [low - step, high + step] {
+      problem = problem_with(keyword, line.replace("?", shown(number)))
+      expect problem.starts_with("{key}= needs a")
+        and problem.contains("from {shown(low)} to {shown(high)}")
+    }
+  }
+}
+
+type Face = Int where 0 <= it <= 400_000
+
+fn meters(millimeters: Int) -> Text { "{Number.units(millimeters)}" }
+
+fn written(point: Point) -> Text { "{meters(point.x)},{meters(point.y)},{meters(point.z)}" }
+
+test "any stage reads back, with its marks at face height" (
+  width: plot.StageLength,
+  depth: plot.StageLength,
+  face: Face,
+  across: u32,
+  back: u32,
+) {
+  point = Point { x: Int(across) % width - width / 2, y: Int(back) % depth, z: face }
+  found = read("""
+    stage width={meters(width)} depth={meters(depth)} face={meters(face)}
+    mark m at={meters(point.x)},{meters(point.y)}
+    cue c level=1
+    """)
+  expect found.stage == Stage { width, depth, face } and found.marks == [Mark { name: "m", point }]
+}
+
+test "any lamp reads back" (drawn: Sample, candela: light.Candela) {
+  all = drawn.focus()
+  shutters = Side.all.filter_map(
+    side => all.shutters.first_where(shutter => shutter.side == side).map(shutter => copy shutter)
+  )
+  Color { red, green, blue } = all.color
+  var line = "lamp l at={written(all.position)} aim={written(all.aim)} beam={all.angle}"
+  line.add(" soft={all.soft} candela={candela} color={codec.hex([red, green, blue])}")
+  for shutter in shutters {
+    line.add(" {shutter.side.name}={shutter.cut},{shutter.turn}")
+  }
+
+  expect read(with_line("lamp", line)).lamps == [Lamp("l", Focus { ..all, shutters, candela })]
+}
+
+test "a lamp is white, hard and unshuttered unless it says otherwise" {
+  (position, aim) = (Point { x: 0, y: 0, z: 5000 }, Point { x: 0, y: 1000, z: 0 })
+  white = Color { red: 255, green: 255, blue: 255 }
+  focus = Focus { position, aim, angle: 50.0, soft: 0.0, shutters: [], candela: 100, color: white }
+  expect read(sample).lamps[1] == Lamp("fill", focus)
+}
+
+test "a cue takes every name on each of its lines, in the order given" {
+  found = read(
+    "{sample}\nmark c at=0,0\nmark d at=0,0\ncue x level=1\nmarks d a\non fill key at=7\nmarks a c"
+  )
+  expect found.marks_in(found.cues[2]).map(mark => mark.name) == ["d", "a", "c"]
+  expect found.beams_in(found.cues[2]).map(beam => beam.percent) == [7, 7]
 }
 
 test "a plot needs a stage and a cue, and a cue doesn't run on into the next file" {
