@@ -1,4 +1,4 @@
-import ./light { total_at }
+import ./light { Focus, Lamp, total_at }
 import ./plot { Mark }
 import ./samples { Sample }
 
@@ -54,4 +54,103 @@ test "a dim mark is drawn in red where it stands, even beside a lit one" {
   look = Look { size: 200, brighten: each(0, 10) }
   canvas = draw(stage, [], Cue { name: "one", level: 1 }, readings, look)
   expect canvas.color_at(130 + 150, 30 + 10) == alarm and canvas.color_at(130 + 50, 30 + 10) == ink
+}
+
+// The plain version of a pixel's channel, in floats and with no table. The level is a fifth of
+// white.
+fn plain_tone(millilux: Int, level: Int, brighten: Int) -> F64 {
+  light = F64(millilux) * 2.0.powi(brighten)
+  part = light / (light + 4.0 * F64(if level == 0 { 100_000 } else { level }))
+  if part <= 0.0031308 { 3294.6 * part } else { 269.025 * part.pow(1.0 / 2.4) - 14.025 }
+}
+
+type Rig = List<Sample> where it.size <= 3
+
+test "each pixel that isn't striped shows the red, green and blue that fall there" (
+  rig: Rig,
+  brighten: Stops,
+) {
+  // This lamp makes sure that there's light, and that no two primaries are alike.
+  orange = Focus {
+    position: Point { x: 1000, y: 0, z: 4000 },
+    aim: Point { x: 0, y: 0, z: 0 },
+    angle: 60.0,
+    candela: 20_000,
+    color: Color { red: 255, green: 170, blue: 60 },
+  }
+
+  beams = rig.map(sample => sample.beam()) + [Beam { lamp: Lamp("orange", orange), percent: 100 }]
+  (stage, level) = (Stage { width: 6000, depth: 120, face: 500 }, each(0, 700_000))
+  canvas = draw(stage, beams, Cue { name: "one", level }, [], Look { size: 200, brighten })
+
+  // The cells are 30 mm, and the first is at pixel (130, 30).
+  for y in 0..4 {
+    for x in 0..200 {
+      point = Point { x: -2985 + 30 * x, y: 105 - 30 * y, z: 500 }
+      if (x + y) % 12 < 2 and total_at(beams, point) < level { continue }
+      shown = canvas.color_at(130 + x, 30 + y)
+      for (channel, millilux) in [
+        (shown.red, beams.sum(beam => beam.light_through(beam.lamp.filter.red, point))),
+        (shown.green, beams.sum(beam => beam.light_through(beam.lamp.filter.green, point))),
+        (shown.blue, beams.sum(beam => beam.light_through(beam.lamp.filter.blue, point))),
+      ] {
+        // Half a step is the rounding to a byte, and the rest is one entry of the table.
+        expect (F64(channel) - plain_tone(millilux, level, brighten)).abs() <= 0.91
+      }
+    }
+  }
+}
+
+// Whether the picture has just this text here, with a border of its background around it.
+fn Canvas.shows(self, text: Str, left: Int, top: Int, color: Color, background: Color) -> Bool {
+  var expected = Canvas(6 * text.size + 1, 9, background)
+  font.write(edit expected, text, 1, 1, 1, color)
+  every y in 0..expected.height {
+    every x in 0..expected.width {
+      @color_at(left - 1 + x, top - 1 + y) == expected.color_at(x, y)
+    }
+  }
+}
+
+fn reading_at(name: Str, x: Int, y: Int, total: Int, is_dim: Bool) -> Reading {
+  Reading { mark: Mark { name, point: Point { x, y, z: 0 } }, total, is_dim, reaches: [] }
+}
+
+// The cells are 10 mm, so the stage's front center is at pixel (230, 130).
+fn labeled(readings: [Reading], brighten: Stops) -> Canvas {
+  stage = Stage { width: 2000, depth: 1000, face: 0 }
+  draw(stage, [], Cue { name: "one", level: 200_000 }, readings, Look { size: 200, brighten })
+}
+
+test "a tag has its mark's name and whole lux, and says if it's dim" {
+  canvas = labeled(
+    [reading_at("ann", -500, 800, 199_999, true), reading_at("bo", 500, 400, 1_234_000, false)],
+    each(0, 10),
+  )
+  expect canvas.shows("ann 199 dim", 148, 59, ink, alarm)
+  expect canvas.shows("bo 1234", 260, 99, ink, paper)
+}
+
+test "a dim mark's tag goes over a lit one's" {
+  canvas =
+    labeled([reading_at("ann", -500, 800, 0, true), reading_at("bo", -500, 800, 200_000, false)], 0)
+  expect canvas.shows("ann 0 dim", 154, 59, ink, alarm)
+}
+
+test "a picture says how many marks are dim, and whether it's brightened" {
+  readings = [reading_at("ann", 0, 800, 0, true), reading_at("bo", 0, 400, 200_000, false)]
+  expect labeled(readings, 0).shows("Cue one: 1 of 2 marks below 200 lux", 126, 10, ink, paper)
+
+  caption = "Audience side. Meters. Stripes are below the level."
+  expect labeled(readings, 0).shows(caption, 78, 148, frame, paper)
+  expect labeled(readings, -2).shows("{caption} Stops: -2", 48, 148, frame, paper)
+}
+
+test "the rulers count meters to the right of center, and back from the front" {
+  canvas = labeled([], 0)
+  expect canvas.shows("-1", 125, 136, frame, paper) and canvas.color_at(130, 133) == frame
+  expect canvas.shows("0", 228, 136, frame, paper) and canvas.color_at(230, 133) == frame
+  expect canvas.shows("1", 327, 136, frame, paper) and canvas.color_at(329, 133) == frame
+  expect canvas.shows("0", 119, 126, frame, paper) and canvas.color_at(126, 129) == frame
+  expect canvas.shows("1", 119, 27, frame, paper) and canvas.color_at(126, 30) == frame
 }

@@ -47,3 +47,26 @@ for row in range(600):
         x, y = -2995 + 10 * column - 1000, 5995 - 10 * row - 4000
         red, green, blue = rows[30 + row][3 * (30 + column) : 3 * (31 + column)]
         assert red == blue == 0 and (green > 0) == (x > 0 and x * x + y * y < 2000**2), (x, y)
+
+# Three pools side by side, each at the level in its own primary, and a dim mark in the dark.
+with open("colors", "w") as file:
+    file.write("""
+stage width=6 depth=6
+lamp r at=-2,4,3.6 aim=-2,4,0 beam=20 candela=400 color=ff0000
+lamp g at=0,4,3.6  aim=0,4,0  beam=20 candela=400 color=00ff00
+lamp b at=2,4,3.6  aim=2,4,0  beam=20 candela=400 color=0000ff
+mark lost at=1,2
+cue two level=100
+  on r g b
+""")
+run = subprocess.run([os.environ["PROGRAM"], "colors", "--out", "plans", "--size", "600"])
+assert run.returncode == 1
+rows = read_png("plans/cue-two.png")
+
+
+def pixel(column, row):
+    return tuple(rows[30 + row][3 * (30 + column) : 3 * (31 + column)])
+
+
+assert [pixel(column, 199) for column in (100, 300, 500)] == [(124, 0, 0), (0, 124, 0), (0, 0, 124)]
+assert pixel(400, 400) == (215, 30, 45)
