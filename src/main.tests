@@ -2,6 +2,9 @@
 import server/scenarios {
   CommandResult, read_file, read_file_bytes, run_command, start_command, write_file,
 }
+import ./light { Beam, Focus, Lamp }
+import ./plot { Mark, Stage }
+import ./space { Point }
 
 // The lamps over the center are 4 m above the actors' faces, and 5 m from those who are 3 m out.
 const lamps = [
@@ -48,6 +51,101 @@ test "dim marks are listed with the lamps that reach them" with scenarios {
     """
   with_tool(() => {
     expect run_command("hall show --brief") == CommandResult { exit_code: 1, stdout: expected }
+  })
+}
+
+// The cells are 100 mm by 200 mm. The lamp is 1 m above the faces, so x meters out it gives
+// 1000 / (1 + x²) lux: twice the level at 0.5 m, the level at 1.22 m, and half of it at 2 m.
+const strip = """
+  stage width=7.6 depth=0.2 face=1.2
+  lamp a at=0,0.1,2.2 aim=0,0.1,0 beam=140 candela=1000
+  mark near at=1,0.1
+  mark far at=-3,0.1
+  mark unused at=3,0.1
+  cue one level=400
+    on a
+    marks far near
+  """
+
+test "a plan is drawn against its cue's level, with its cue's marks" with scenarios {
+  expected = """
+    Cue one: 1 of 2 marks below 400 lux
+      +----------------------------------------------------------------------------+
+      |       !A! .......::::::::+++++++##########++++(B)::::::::.......           |
+      +----------------------------------------------------------------------------+
+      blank: no light   . :  below the level   + #  at it or above   !A!  a dim mark
+      A  far       0.000 lux  DIM, 400.000 lux short
+           no lamp reaches it
+      B  near    500.000 lux
+
+    """
+  with_tool(() => {
+    write_file("strip", strip)
+    expect run_command("strip") == CommandResult { exit_code: 1, stdout: expected }
+  })
+}
+
+test "the file that's saved is the cue's picture, at the size and exposure asked for"
+    with scenarios {
+  (position, aim) = (Point { x: 0, y: 100, z: 2200 }, Point { x: 0, y: 100, z: 0 })
+  beams = [
+    Beam { lamp: Lamp("a", Focus { position, aim, angle: 140.0, candela: 1000 }), percent: 100 },
+  ]
+  marks = [
+    Mark { name: "far", point: Point { x: -3000, y: 100, z: 1200 } },
+    Mark { name: "near", point: Point { x: 1000, y: 100, z: 1200 } },
+  ]
+
+  expected = picture.draw(
+    Stage { width: 7600, depth: 200, face: 1200 },
+    beams,
+    Cue { name: "one", level: 400_000 },
+    meter.measure_all(beams, marks, 400_000),
+    Look { size: 250, brighten: -1 },
+  )
+
+  with_tool(() => {
+    write_file("strip", strip)
+    expect run_command("strip --brief --out plans --size 250 --brighten -1").exit_code == 1
+    expect read_file_bytes("plans/cue-one.png") == expected.png()
+  })
+}
+
+fn headings(result: CommandResult) -> List<Text> {
+  result.stdout.lines().filter(line => line.starts_with("Cue ")).map(line => Text(line.cut(':').0))
+}
+
+test "each cue that's asked for is shown once, in the plot's order" with scenarios {
+  with_tool(() => {
+    expect headings(run_command("hall show -b -c spot")) == ["Cue spot"]
+    expect headings(run_command("hall show -b -c spot -c dusk -c spot")) == ["Cue dusk", "Cue spot"]
+    expect run_command("hall show -c spot -c dawn") == refused("there's no cue named 'dawn'")
+  })
+}
+
+test "lamps that tie are listed by what they'd give at full, and then by name" with scenarios {
+  rig: List<Text> = [
+    "lamp c at=0,1,3.6 aim=m beam=20 candela=800",
+    "lamp b at=0,1,3.6 aim=m beam=20 candela=400",
+    "lamp a at=0,1,3.6 aim=m beam=20 candela=400",
+    "lamp d at=0,1,3.6 aim=m beam=20 candela=4",
+  ]
+
+  expected = """
+    Cue one: 1 of 1 mark below 2 lux
+      A  m      1.000 lux  DIM, 1.000 lux short
+           d gives 1.000 lux at full
+           c is off, and would give 200.000 lux at full
+           a is off, and would give 100.000 lux at full
+           b is off, and would give 100.000 lux at full
+
+    """
+  with_tool(() => {
+    write_file("show", "stage width=2 depth=2\nmark m at=0,1\ncue one level=2\non d")
+    for order in [rig, rig.reversed()] {
+      write_file("rig", order.join("\n"))
+      expect run_command("rig show -b") == CommandResult { exit_code: 1, stdout: expected }
+    }
   })
 }
 

@@ -1,5 +1,8 @@
+import ./light { total_at }
 import ./meter
 import ./reader
+import ./samples { Sample }
+import ./space { Point }
 import ./statement { statements_of }
 
 fn plan_of(text: Str) -> List<Text> {
@@ -39,4 +42,32 @@ test "a lit mark never hides a dim one, and a plan may be narrower than a tag" {
       on a
     """)
   expect plan.has("  |!|") and not plan.has("  |(|")
+}
+
+test shade {
+  0, 0       => ' '
+  1, 0       => '#'
+  0, 1000    => ' '
+  1, 1000    => '.'
+  499, 1000  => '.'
+  500, 1000  => ':'
+  999, 1000  => ':'
+  1000, 1000 => '+'
+  1999, 1000 => '+'
+  2000, 1000 => '#'
+}
+
+type Rig = List<Sample> where it.size <= 3
+
+test "each character is the shade of a mark at its middle" (rig: Rig, level: Level) {
+  beams = rig.map(sample => sample.beam())
+  lines = draw(Stage { width: 7600, depth: 1000, face: 500 }, beams, level, []).lines()
+  expect lines.size == 8
+  for row in 0..5 {
+    cells = List.filled_by(76, column => {
+      shade(total_at(beams, Point { x: 100 * column - 3750, y: 900 - 200 * row, z: 500 }), level)
+    })
+
+    expect lines[1 + row] == "  |{cells.utf8_lossy()}|"
+  }
 }
