@@ -39,6 +39,12 @@ pub data Cone {
 pub fn Cone.new(apex: Point, aim: Point, angle: F64, shutters: [Shutter]) -> Cone {
   require apex != aim
 
+  // The cone starts at the lamp and faces its aim, and no shutter is left out.
+  claim result.apex == apex and result.blades.size == shutters.size
+  claim result.axis.x == aim.x - apex.x,
+    result.axis.y == aim.y - apex.y,
+    result.axis.z == aim.z - apex.z
+
   axis = apex.to(aim)
   cosine = (angle / 2.0).to_radians().cos()
   cosine_squared = (cosine * cosine * F64(one)).ceil().to_int(0, one) else panic("not an angle")
@@ -111,4 +117,20 @@ pub spec fn is_in_angle(cone: Cone, point: Point) -> Bool {
   ray_squared =
     along(point.x - cone.apex.x, point.y - cone.apex.y, point.z - cone.apex.z, cone, point)
   depth * depth * one > (x * x + y * y + z * z) * ray_squared * cone.cosine_squared
+}
+
+// The margin is wide enough. A point that's covered is on the lit side of every plane that could
+// have been rounded to one of the blades. Such a plane's normal is given in tenths, and each part
+// may be off by a half for the rounding and a tenth for the trigonometry.
+pub proof fn rounding_leaks_no_light(
+  cone: Cone,
+  point: Point,
+  blade: Blade,
+  x: Int,
+  y: Int,
+  z: Int,
+) {
+  require cone.covers(point), cone.blades.has(blade)
+  require -6 <= x - 10 * blade.x <= 6, -6 <= y - 10 * blade.y <= 6, -6 <= z - 10 * blade.z <= 6
+  claim along(x, y, z, cone, point) > 0
 }

@@ -12,6 +12,13 @@ test "the pool ends a millimeter before the beam's edge" {
   expect not cone.covers(at(4000, 0, 0)) and not cone.covers(at(2400, 3200, 0))
 }
 
+// These are the only beams, besides 90°, whose edge can pass exactly through a whole millimeter.
+test "the very edge of a 60° or a 120° beam is dark" {
+  (angle, edge) = each((60.0, at(2000, 1000, 1000)), (120.0, at(1000, 0, 1000)))
+  cone = Cone(at(0, 0, 0), at(1, 1, 0), angle, [])
+  expect not cone.covers(edge) and cone.covers(Point { ..edge, z: 999 })
+}
+
 test "nothing is covered behind the lamp, beside it or at it" {
   cone = downlight([])
   expect not cone.covers(each(at(0, 0, 4001), at(0, 0, 8000), at(1, 0, 4000), at(0, 0, 4000)))

@@ -48,6 +48,9 @@ pub type Lamp {
 }
 
 pub fn Lamp.new(name: Str, focus: Focus) -> Lamp {
+  claim result.name == name
+    and result.cone == Cone(focus.position, focus.aim, focus.angle, focus.shutters)
+
   cone = Cone(focus.position, focus.aim, focus.angle, focus.shutters)
   fades = fades_of(cone, focus)
   Lamp { name, cone, filter: filter_of(focus.color), candela: focus.candela, fades }

@@ -1,3 +1,5 @@
+import random
+import ./cone { Side }
 import ./samples { Sample, Spot }
 
 fn at(x: Int, y: Int, z: Int) -> Point { Point { x, y, z } }
@@ -17,6 +19,7 @@ test "light follows the inverse-square law, the dimmer and the filter" {
 test "the strongest lamp's light fits, right up to the lens" {
   strongest = full(Focus { ..downlight, candela: 10_000_000 })
   expect strongest.light_at(at(0, 0, each(3900, 3999))) == 1_000_000_000_000
+  expect strongest.light_at(at(0, 0, 3899)) == 980_296_049_407
 }
 
 test "a soft edge fades inward from the beam's edge" {
@@ -84,6 +87,57 @@ test "a lamp's light matches plain trigonometry" (sample: Sample) {
 
       // Half a millilux is the rounding, and the rest is the shutters' 40-bit normals.
       expect (F64(beam.light_at(point)) - expected).abs() <= 0.6
+    }
+  }
+}
+
+test "so it does over the whole range of every setting" (seed: u32) {
+  var rng = random.new(u64(seed))
+  for reach in [1000, 30_000, 500_000] {
+    numbers = List.filled_by(6, _ => rng.below(2 * reach + 1) - reach)
+    (position, aim) =
+      (at(numbers[0], numbers[1], numbers[2]), at(numbers[3], numbers[4], numbers[5]))
+    if position == aim { continue }
+
+    // The angles are whole thousandths of a degree, as in a plot.
+    angle = 1000 + rng.below(178_001)
+    soft = rng.below(angle / 2 + 1) >> rng.below(18)
+    shutters = Side.all.filter(_ => rng.below(2) == 0).map(side => {
+      (cut, turn) = (rng.below(180_001) - 90_000, rng.below(360_001) - 180_000)
+      Shutter { side, cut: F64(cut) / 1000.0, turn: F64(turn) / 1000.0 }
+    })
+
+    candela = rng.below(10_000_001)
+    focus = Focus {
+      position,
+      aim,
+      angle: F64(angle) / 1000.0,
+      soft: F64(soft) / 1000.0,
+      shutters,
+      candela,
+    }
+
+    beam = Beam { lamp: Lamp("test", focus), percent: rng.below(101) }
+    for _ in 0..50 {
+      point = at(rng.below(2 * reach) - reach, rng.below(2 * reach) - reach, aim.z)
+      expected = plain_light(focus, beam.percent, point) else continue
+
+      // The strongest lamps give so much that the normals' last bit shows, in a narrow fade.
+      expect (F64(beam.light_at(point)) - expected).abs() <= 0.6 + 1.0e-6 * expected
+    }
+  }
+}
+
+test "a filter passes each primary by its own channel" {
+  for value in 0..=255 {
+    color = Color { red: u8(value), green: u8(255 - value), blue: u8(value / 2) }
+    filter = Lamp("test", Focus { ..downlight, color }).filter
+    for (passed, channel) in [
+      (filter.red, color.red),
+      (filter.green, color.green),
+      (filter.blue, color.blue),
+    ] {
+      expect (passed - plain_linear(channel)).abs() <= 1.0e-12
     }
   }
 }
