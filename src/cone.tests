@@ -19,6 +19,20 @@ test "the very edge of a 60° or a 120° beam is dark" {
   expect not cone.covers(edge) and cone.covers(Point { ..edge, z: 999 })
 }
 
+test "every beam's angle is rounded inward, by less than one unit" {
+  for thousandths in 1000..=179_000 {
+    angle = F64(thousandths) / 1000.0
+    exact = F64(one) * (1.0 + angle.to_radians().cos()) / 2.0
+
+    // The floats themselves are good to a thousandth of a unit.
+    expect -0.001 < F64(Cone(at(0, 0, 0), at(0, 1, 0), angle, []).cosine_squared) - exact < 1.001
+  }
+}
+
+test "a point that clears a shutter by 25 nanometers is lit" {
+  expect headlight([Shutter { side: :top, cut: 45.001 }]).covers(at(0, 1, 1))
+}
+
 test "nothing is covered behind the lamp, beside it or at it" {
   cone = downlight([])
   expect not cone.covers(each(at(0, 0, 4001), at(0, 0, 8000), at(1, 0, 4000), at(0, 0, 4000)))

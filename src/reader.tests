@@ -1,4 +1,3 @@
-import ./samples { Sample }
 import ./statement { statements_of }
 
 fn read(text: Str) -> Plot { plot_of(statements_of("f", text)) }
@@ -47,6 +46,7 @@ test refusal {
   "stage width=1 depth=1"                   => "there's already a stage"
   "mark a at=0,0"                           => "there's already a mark named 'a'"
   "mark c at=4.001,0"                       => "the mark 'c' is off the stage"
+  "mark c at=-4.001,0"                      => "the mark 'c' is off the stage"
   "mark c at=0,-0.001"                      => "the mark 'c' is off the stage"
   "mark c at=0,6.001"                       => "the mark 'c' is off the stage"
   "mark c at=0,1,2"                         => "a mark needs at=X,Y"
@@ -61,6 +61,7 @@ test refusal {
   "cue ONE level=1"                         => "there's already a cue named 'one'"
   "cue three"                               => "'cue' needs level="
   "on key at=5"                             => "this cue has already set 'key'"
+  "cue three level=1\non key at=0\non key"  => "f:13: this cue has already set 'key'"
   "on nobody"                               => "there's no lamp named 'nobody'"
   "marks"                                   => "'marks' needs at least one name"
 }
@@ -166,19 +167,66 @@ test "any stage reads back, with its marks at face height" (
   expect found.stage == Stage { width, depth, face } and found.marks == [Mark { name: "m", point }]
 }
 
-test "any lamp reads back" (drawn: Sample, candela: light.Candela) {
-  all = drawn.focus()
-  shutters = Side.all.filter_map(
-    side => all.shutters.first_where(shutter => shutter.side == side).map(shutter => copy shutter)
-  )
-  Color { red, green, blue } = all.color
-  var line = "lamp l at={written(all.position)} aim={written(all.aim)} beam={all.angle}"
-  line.add(" soft={all.soft} candela={candela} color={codec.hex([red, green, blue])}")
-  for shutter in shutters {
-    line.add(" {shutter.side.name}={shutter.cut},{shutter.turn}")
+// Angles are in thousandths of a degree.
+data WrittenShutter {
+  cut: Int where -90_000 <= it <= 90_000,
+  turn: Int where -180_000 <= it <= 180_000,
+}
+
+data WrittenLamp {
+  position: Point,
+  aim: Point,
+  angle: Int where 1000 <= it <= 179_000,
+  soft_percent: light.Percent,
+  shutters: [WrittenShutter?; 4],
+  candela: light.Candela,
+  color: Color,
+} where position != aim
+
+test "any lamp reads back" (lamp: WrittenLamp) {
+  WrittenLamp { position, aim, angle, candela, color, .. } = lamp
+  soft = angle * lamp.soft_percent / 200
+  var line = "lamp l at={written(position)} aim={written(aim)} beam={Number.units(angle)}"
+  line.add(" soft={Number.units(soft)} candela={candela}")
+  line.add(" color={codec.hex([color.red, color.green, color.blue])}")
+
+  var shutters = List<Shutter>()
+  for i, side in Side.all {
+    some(WrittenShutter { cut, turn }) = lamp.shutters[i] else continue
+    line.add(" {side.name}={Number.units(cut)},{Number.units(turn)}")
+    shutters.push(Shutter { side, cut: F64(cut) / 1000.0, turn: F64(turn) / 1000.0 })
   }
 
-  expect read(with_line("lamp", line)).lamps == [Lamp("l", Focus { ..all, shutters, candela })]
+  focus = Focus {
+    position,
+    aim,
+    angle: F64(angle) / 1000.0,
+    soft: F64(soft) / 1000.0,
+    shutters,
+    candela,
+    color,
+  }
+
+  expect read(with_line("lamp", line)).lamps == [Lamp("l", focus)]
+}
+
+test "any level and percent read back" (level: plot.Level, percent: light.Percent) {
+  expect read(with_line("cue", "cue c level={Number.units(level)}")).cues[0].level == level
+  expect read(with_line("on", "on l at={percent}")).cues[0].percents.values() == [percent]
+}
+
+test "a large show keeps every name on a long line, and each lamp is aimed at its own mark" {
+  names = List.filled_by(300, i => "n{i}")
+  var text = "stage width=1 depth=300\ncue c level=1\non {names.join(" ")} at=3\n"
+  text.add("marks {names.reversed().join(" ")}\n")
+  for i, name in names {
+    text.add("mark {name} at=0,{i}\nlamp {name} at=0,0,5 aim={name} beam=9 candela=1\n")
+  }
+
+  found = read(text)
+  expect found.marks_in(found.cues[0]).map(mark => mark.name) == names.reversed()
+  expect found.beams_in(found.cues[0]).map(beam => beam.percent) == List.filled(300, 3)
+  expect found.lamps.map(lamp => lamp.cone.axis.y) == List.filled_by(300, i => 1000 * i)
 }
 
 test "a lamp is white, hard and unshuttered unless it says otherwise" {
@@ -201,6 +249,11 @@ test "a plot needs a stage and a cue, and a cue doesn't run on into the next fil
   expect read("stage width=1 depth=1") fails Mistake { problem: "the plot has no cue", .. }
   expect plot_of(statements_of("f", sample) + statements_of("g", "marks a")) fails Mistake {
     problem: "'marks' has to follow a cue",
+    ..,
+  }
+
+  expect plot_of(statements_of("f", sample) + statements_of("g", "on fill")) fails Mistake {
+    problem: "'on' has to follow a cue",
     ..,
   }
 }

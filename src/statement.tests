@@ -24,8 +24,10 @@ test "a line that's malformed is refused" {
   expect problem_in(() => { _ = only("\nspot a") })
     == "f:2: a line starts with one of stage, mark, lamp, cue, on, marks, not with 'spot'"
   expect problem_in(() => { _ = only("on a at=1 at=2") }) == "f:1: at= is given twice"
-  expect problem_in(() => { _ = only(each("cue ../x", "on a,b", "mark a\u{1b}")) })
-    .contains("can't be a name")
+  expect problem_in(() => {
+    _ = only(each("cue ../x", `cue ..\x`, "on a,b", "mark a\u{1b}"))
+  }).contains("can't be a name")
+
   expect problem_in(() => only("lamp lfet=3").allow(["left"])) == "f:1: 'lamp' has no setting lfet="
   expect problem_in(() => { _ = only(each("cue", "cue a b")).only_name() })
     == "f:1: 'cue' takes one name, with no spaces in it"
