@@ -106,6 +106,7 @@ test "the file that's saved is the cue's picture, at the size and exposure asked
 
   with_tool(() => {
     write_file("strip", strip)
+    write_file("plans/cue-one.png", "an older picture")
     expect run_command("strip --brief --out plans --size 250 --brighten -1").exit_code == 1
     expect read_file_bytes("plans/cue-one.png") == expected.png()
   })
@@ -162,6 +163,9 @@ test "the order of the lamps and the files doesn't show" with scenarios {
   with_tool(() => {
     write_file("reversed", "{lamps.reversed().join("\n")}\nstage width=12 depth=3")
     expect run_command("show reversed") == run_command("hall show")
+
+    for i, line in hall.lines() { write_file("part{i}", line) }
+    expect run_command("part3 part0 show part2 part1") == run_command("hall show")
   })
 }
 
@@ -205,9 +209,11 @@ test "a picture that can't be saved is reported, and never replaces an input" wi
   with_tool(() => {
     write_file("hall", hall.replace("width=12", "width=120"))
     expect run_command("hall show --size 200 --out hall").exit_code == 3
+    write_file("taken/cue-spot.png/other", "")
+    expect run_command("hall show --size 200 --out taken").exit_code == 3
 
     write_file("cue-dusk.png", show)
-    result = run_command("hall cue-dusk.png --size 200 --out .")
+    result = run_command("{each("hall cue-dusk.png", "cue-dusk.png hall")} --size 200 --out .")
     expect result.exit_code == 2 and result.stderr.contains("would replace cue-dusk.png")
     expect read_file("cue-dusk.png") == show
   })

@@ -102,9 +102,17 @@ test "each pixel that isn't striped shows the red, green and blue that fall ther
 }
 
 // Whether the picture has just this text here, with a border of its background around it.
-fn Canvas.shows(self, text: Str, left: Int, top: Int, color: Color, background: Color) -> Bool {
-  var expected = Canvas(6 * text.size + 1, 9, background)
-  font.write(edit expected, text, 1, 1, 1, color)
+fn Canvas.shows(
+  self,
+  text: Str,
+  left: Int,
+  top: Int,
+  color: Color,
+  background: Color,
+  scale: Int = 1,
+) -> Bool {
+  var expected = Canvas((6 * text.size - 1) * scale + 2, 7 * scale + 2, background)
+  font.write(edit expected, text, 1, 1, scale, color)
   every y in 0..expected.height {
     every x in 0..expected.width {
       @color_at(left - 1 + x, top - 1 + y) == expected.color_at(x, y)
@@ -153,4 +161,42 @@ test "the rulers count meters to the right of center, and back from the front" {
   expect canvas.shows("1", 327, 136, frame, paper) and canvas.color_at(329, 133) == frame
   expect canvas.shows("0", 119, 126, frame, paper) and canvas.color_at(126, 129) == frame
   expect canvas.shows("1", 119, 27, frame, paper) and canvas.color_at(126, 30) == frame
+}
+
+test "a tag at the stage's side is moved in, so that all of it shows" {
+  (stage, cue) = (Stage { width: 4000, depth: 500, face: 0 }, Cue { name: "one", level: 1 })
+  readings = [reading_at("tybalt", -2000, 400, 0, true), reading_at("mercutio", 2000, 400, 0, true)]
+  canvas = draw(stage, [], cue, readings, Look { size: 400, brighten: 0 })
+  expect canvas.shows("tybalt 0 dim", 2, 49, ink, alarm)
+  expect canvas.shows("mercutio 0 dim", 375, 49, ink, alarm)
+}
+
+// The cells are 100 mm, so the stage's front center is at pixel (660, 160). A ruler has room for
+// every tenth meter.
+test "a picture of the usual size has thicker lines, in the right places" {
+  (position, aim) = (Point { x: -20_000, y: 5000, z: 2000 }, Point { x: -20_000, y: 5000, z: 0 })
+  beam = Beam { lamp: Lamp("a", Focus { position, aim, angle: 90.0, candela: 4000 }), percent: 100 }
+  canvas = draw(
+    Stage { width: 120_000, depth: 10_000, face: 0 },
+    [beam],
+    Cue { name: "one", level: 1000 },
+    [reading_at("ann", 30_000, 9500, 0, true)],
+    Look { size: 1200, brighten: 0 },
+  )
+
+  expect (canvas.width, canvas.height) == (1320, 220)
+  expect canvas.shows("ann 0 dim", 907, 83, ink, alarm, scale: 2)
+  expect canvas.shows("-20", 443, 172, frame, paper, scale: 2)
+    and canvas.color_at(460, 167) == frame
+  expect canvas.shows("10", 26, 53, frame, paper, scale: 2) and canvas.color_at(52, 60) == frame
+
+  // This row runs through the pool's middle.
+  for x in 0..1200 {
+    color = canvas.color_at(60 + x, 60 + 50)
+    if 380 <= x < 420 {
+      expect color.green > 250
+    } else {
+      expect color == if (x + 50) % 24 < 2 { hatching } else { black }
+    }
+  }
 }

@@ -89,6 +89,16 @@ pub fn label(index: Size) -> Text {
   if index < 26 { "{letter}" } else { "{label(index / 26 - 1)}{letter}" }
 }
 
+test "a lamp is only called off at 0%, and at full at 100%" {
+  percent = each(1, 99)
+  expect lamp_line(Reach { lamp: "a", percent, light: 5, light_at_full: 7 }, 1)
+    == "       a gives 0.005 lux at {percent}%, and would give 0.007 lux at full\n"
+}
+
+test "names are lined up by how wide they look" {
+  expect widest(["Zoé", "ann"]) == 3 and widest(["舞台", "ann"]) == 4
+}
+
 test label {
   0   => "A"
   25  => "Z"

@@ -71,3 +71,9 @@ test "each character is the shade of a mark at its middle" (rig: Rig, level: Lev
     expect lines[1 + row] == "  |{cells.utf8_lossy()}|"
   }
 }
+
+test "marks past Z are drawn too" {
+  marks = List.filled_by(28, i => "mark m{i} at={i % 14 - 7},{i / 14}")
+  plan = plan_of("stage width=15 depth=1\ncue one level=1\n{marks.join("\n")}").join("\n")
+  for i in 1..28 { expect plan.count("!{report.label(i)}!") == 1 }
+}

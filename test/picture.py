@@ -70,3 +70,7 @@ def pixel(column, row):
 
 assert [pixel(column, 199) for column in (100, 300, 500)] == [(124, 0, 0), (0, 124, 0), (0, 0, 124)]
 assert pixel(400, 400) == (215, 30, 45)
+
+# Without --size, the stage is 1,200 pixels across, and the margin is 60.
+subprocess.run([os.environ["PROGRAM"], "plot", "--out", "usual"], check=True)
+assert len(read_png("usual/cue-one.png")) == 1320
