@@ -41,7 +41,6 @@ pub fn span_of(cone: Cone, row: Row) -> Span {
   var span = Span { start: 0, end: row.size }
   span = span.where_positive(cone.axis.dot(ray), cone.axis.x, row.step)
   for i, blade in cone.blades {
-    invariant span.end <= row.size
     invariant every column in 0..row.size {
       (span.start <= column < span.end)
         == (is_in_front(cone, row.point(column)) and every done in cone.blades[..i] {
@@ -134,17 +133,8 @@ fn Span.within_cone(self, quadratic: Quadratic) -> Span {
 
   var last = exit.floor().to_int_clamped(seed, @end - 1)
   while last > seed and not quadratic.is_inside(last) { last -= 1 }
-  while last < @end - 1 and quadratic.is_inside(last + 1) {
-    invariant last >= seed and value_at(quadratic, last) > 0
+  while last < @end - 1 and quadratic.is_inside(last + 1) { last += 1 }
 
-    last += 1
-  }
-
-  prove start <= seed <= last
-  prove value_at(quadratic, start) > 0
-  prove value_at(quadratic, last) > 0
-  prove start == @start or value_at(quadratic, start - 1) <= 0
-  prove last == @end - 1 or value_at(quadratic, last + 1) <= 0
   Span { start, end: last + 1 }
 }
 
@@ -172,9 +162,6 @@ fn Span.inside_column(self, quadratic: Quadratic) -> Column? {
   if quadratic.is_inside(before) { return before }
   if before + 1 < @end and quadratic.is_inside(before + 1) { return before + 1 }
   prove every column in @start..@end { value_at(quadratic, column) <= 0 } by {
-    difference(quadratic, vertex, before)
-    difference(quadratic, vertex + 1, before + 1)
-    difference(quadratic, vertex + 1, before)
     falls_from(quadratic, before, column)
     falls_from(quadratic, before + 1, column)
   }

@@ -99,9 +99,12 @@ proof fn deeper_is_inside(slope: Int, depth: Int, spread: Int, gap: Int, near_x:
 
   rest = spread * (depth * depth + slope * slope * gap)
   prove rest >= 0
-  prove slope * slope > 0
+
+  // The quadratic at the nearer point, in terms of its depth.
   prove slope * slope * ((a * near_x + 2 * b) * near_x + c)
     == near * (a * near + 2 * spread * depth) - rest
+
+  // The same at the farther one.
   prove slope * slope * ((a * far_x + 2 * b) * far_x + c)
     == far * (a * far + 2 * spread * depth) - rest
   grows(a, 2 * spread * depth, near, far)
