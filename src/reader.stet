@@ -44,7 +44,26 @@ spec fn is_on_at(statement: Statement, percent: Int) -> Bool {
     }
 }
 
+// Each cue that names any marks has a `marks` line before `end`.
+spec fn need_marks_lines(cues: [Cue], statements: [Statement], end: Int) -> Bool {
+  0 <= end <= statements.size and every i, cue in cues {
+    cue.marks.is_empty() or any at in 0..end {
+      statements[at].keyword is :marks and cue_above(statements, at) == i
+    }
+  }
+}
+
 pub fn plot_of(statements: [Statement]) -> Plot {
+  // No mark, lamp or cue is dropped.
+  claim if succeeds {
+    result.marks.size == statements.count(statement => statement.keyword is :mark)
+      and result.lamps.size == statements.count(statement => statement.keyword is :lamp)
+      and result.cues.size == statements.count(statement => statement.keyword is :cue)
+  }
+
+  // A cue with no `marks` line names none, and so checks them all.
+  claim if succeeds { need_marks_lines(result.cues, statements, statements.size) }
+
   // Every mark that a `marks` line names is checked in the cue above that line.
   claim if succeeds {
     every at, statement in statements {
@@ -199,12 +218,18 @@ fn color_of(statement: Statement) -> Color {
 }
 
 fn cues_of(statements: [Statement], lamp_names: Names, mark_names: Names) -> List<Cue> {
+  claim if succeeds {
+    result.size == statements.count(statement => statement.keyword is :cue)
+  }
+
+  claim if succeeds { need_marks_lines(result, statements, statements.size) }
   claim if succeeds { keep_marks(result, statements, statements.size, mark_names) }
   claim if succeeds { keep_lamps(result, statements, statements.size, lamp_names) }
 
   var cues = List<Cue>(), cue_names = Names { kind: :cue }, last_cue_file: Text? = none
   for at, statement in statements {
     invariant cues.size == cue_above(statements, at) + 1
+    invariant need_marks_lines(cues, statements, at)
     invariant keep_marks(cues, statements, at, mark_names)
     invariant keep_lamps(cues, statements, at, lamp_names)
 
