@@ -55,26 +55,52 @@ A lamp gives candela × dimmer × filter × fade ÷ distance² lux, rounded once
 
 ## What's proved, and what's tested
 
-A lamp's angles are turned into integers once. These are proved for every lamp in that form:
+These are proved, for every run that doesn't panic. Each group ends with where its proofs stop.
+
+**From a plot's lines to a cue**
+
+- A plot that's accepted has a mark, a lamp or a cue for each such line.
+- Every mark on a `marks` line is checked in the cue above it, and a cue with no such line checks
+  them all.
+- Every lamp on an `on` line is set to that line's percent, and the cue's other lamps are off.
+- Only tested: reading the files and splitting them into words, reading positions, angles, candela,
+  colors and levels, and which plots are accepted or refused.
+
+**Light.** A lamp's angles are turned into integers once, and these hold for every lamp in that form.
 
 - A mark's total is the exact sum of each lamp's millilux, in whatever order the lamps come.
-- A mark gets nothing from a lamp if it's behind that lamp, beyond its shutters or outside its cone.
-- No lamp's span on a plan goes behind it or beyond its shutters, and a cell's total is 0 unless it's
-  in front of some lamp and within that lamp's shutters.
-- Each mark that's measured is flagged exactly when its total is below the level. Measuring isn't
+- A mark gets nothing from a lamp that's off, or if it's behind that lamp, beyond its shutters or
+  outside its cone.
+- A lamp's span in a row has exactly the cells that it covers.
+- A cell's total is exactly what a mark at its middle would get, and its red, green and blue are
+  exact sums too. All four ignore the order of the lamps, and are 0 unless a lamp that's on covers
+  the cell.
+- A lamp's cone starts where it hangs, faces its aim and has a plane for each shutter. Rounding that
+  plane to integers can't let light past it.
+- Only tested, against plain trigonometry: that the cone's width and the shutters' planes match the
+  angles given, and how bright a lamp is where it does reach. Marks and cells share that formula.
+
+**From the light to the report and the exit code**
+
+- Each of a cue's marks is flagged exactly when its total is below the cue's level. Measuring isn't
   given the brightening.
-- The lamps found for a mark are just those that cover it, and their shares add up to its total.
+- The lamps found for a mark are just those that cover it. Each comes with its own percent, its own
+  light and its light at full, and their shares add up to the mark's total.
+- The printed list has every one of the cue's marks. Just those that are flagged are called dim, and
+  each of those has one line for each lamp that was found.
+- The heading, the list, the terminal plan and the picture are given the cue's own lamps, level and
+  readings.
+- A run that gets through its cues exits with 1 if any that was asked for has a mark below its
+  level, and otherwise with 0. One that fails on the way exits with neither.
+- Only tested: the words and numbers within a line, the heading's count, reading the command line,
+  and that every cue that was asked for is printed once.
 
-These are only tested:
+**Drawing** is only tested, except that a character is `+` or `#` exactly when the total that it's
+given is lit and at the level. That leaves where the cells lie, the marks on a plan, and a picture's
+colors, stripes, labels and file, including that brightening moves no stripe.
 
-- Turning angles into integers, and how bright a lamp is where it does reach. Both are compared with
-  plain trigonometry.
-- That a span has exactly the cells that the cone covers, and that a cell gets exactly what a mark
-  there would. So a plan's independence of lamp order is tested too.
-- Reading a plot, choosing a cue's lamps and marks, the report's wording, and the pictures, including
-  that brightening moves no stripe.
-
-Overflow and indexes are checked as it runs, where the compiler couldn't rule them out.
+Overflow and indexes are checked as it runs, where the compiler couldn't rule them out. Tests try
+the corners of the largest hall, and a million of the strongest lamps.
 
 On four cores, 1,000 lamps and 1,000 marks take 0.25 s with a picture of the usual size, and 7 s and
 260 MB with the largest.
