@@ -66,7 +66,7 @@ These are proved, for every run that doesn't panic. Each group ends with where i
 - Only tested: reading the files and splitting them into words, reading positions, angles, candela,
   colors and levels, and which plots are accepted or refused.
 
-**Light.** A lamp's angles are turned into integers once, and these hold for every lamp in that form.
+**Light.** A lamp's angles are turned into integers once. These hold for every lamp in that form.
 
 - A mark's total is the exact sum of each lamp's millilux, in whatever order the lamps come.
 - A mark gets nothing from a lamp that's off, or if it's behind that lamp, beyond its shutters or
@@ -75,8 +75,8 @@ These are proved, for every run that doesn't panic. Each group ends with where i
 - A cell's total is exactly what a mark at its middle would get, and its red, green and blue are
   exact sums too. All four ignore the order of the lamps, and are 0 unless a lamp that's on covers
   the cell.
-- A lamp's cone starts where it hangs, faces its aim and has a plane for each shutter. Rounding that
-  plane to integers can't let light past it.
+- A lamp's cone starts where it hangs, faces its aim and has a plane for each shutter. A lit point
+  clears each plane by more than rounding to the nearest integers could have moved it.
 - Only tested, against plain trigonometry: that the cone's width and the shutters' planes match the
   angles given, and how bright a lamp is where it does reach. Marks and cells share that formula.
 
@@ -92,8 +92,8 @@ These are proved, for every run that doesn't panic. Each group ends with where i
   readings.
 - A run that gets through its cues exits with 1 if any that was asked for has a mark below its
   level, and otherwise with 0. One that fails on the way exits with neither.
-- Only tested: the words and numbers within a line, the heading's count, reading the command line,
-  and that every cue that was asked for is printed once.
+- Only tested: the words and numbers within a line, the heading's count, the order of the lamps
+  under a mark, reading the command line, and that every cue that was asked for is printed once.
 
 **Drawing** is only tested, except that a character is `+` or `#` exactly when the total that it's
 given is lit and at the level. That leaves where the cells lie, the marks on a plan, and a picture's
