@@ -32,6 +32,14 @@ test "a soft edge fades inward from the beam's edge" {
   expect soft.light_at(at(3999, 0, 0)) < 10 and soft.light_at(at(4000, 0, 0)) == 0
 }
 
+// The point is 10° off the axis, so it's 10° from the cone's edge and 11° from the shutter.
+test "a shutter that stops short of a soft beam takes none of its light" {
+  open = Focus { ..downlight, angle: 40.0, soft: 20.0 }
+  shuttered = Focus { ..open, shutters: [Shutter { side: :top, cut: 21.0 }] }
+  expect full(open).light_at(at(0, 705, 0)) == 816_472
+  expect full(shuttered).light_at(at(0, 705, 0)) == 816_472
+}
+
 // The plain version, from the README's words. It turns the ray into the lamp's own frame by pan and
 // tilt, and works in angles. It returns none for a point that's too near an edge to call.
 fn plain_light(focus: Focus, percent: Int, point: Point) -> F64? {
