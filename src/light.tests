@@ -1,6 +1,6 @@
 import random
 import ./cone { Side }
-import ./samples { Sample, Spot }
+import ./samples { Sample, SampleShutter, Spot }
 
 fn at(x: Int, y: Int, z: Int) -> Point { Point { x, y, z } }
 
@@ -53,9 +53,7 @@ fn plain_light(focus: Focus, percent: Int, point: Point) -> F64? {
   if distance == 0.0 { return 0.0 }
 
   (edge, soft) = ((focus.angle / 2.0).to_radians(), focus.soft.to_radians())
-  off_axis = right.hypot(up).atan2(ahead)
-  var room = edge - off_axis
-  var inside = (off_axis.cos() - edge.cos()) / ((edge - soft).cos() - edge.cos())
+  var room = edge - right.hypot(up).atan2(ahead)  // the angle to the nearest edge
   for shutter in focus.shutters {
     turn = shutter.turn.to_radians()
     (turned_right, turned_up) =
@@ -68,13 +66,17 @@ fn plain_light(focus: Focus, percent: Int, point: Point) -> F64? {
     }
 
     gap = (shutter.cut.to_radians() - toward.atan2(ahead)).sin() * toward.hypot(ahead) / distance
-    room = min(room, gap)
-    inside = min(inside, gap / soft.sin())
+    room = min(room, gap.clamp(-1.0, 1.0).asin())
   }
 
   if room.abs() < 1.0e-7 { return none }
   if room < 0.0 { return 0.0 }
-  part = if soft == 0.0 { 1.0 } else { min(inside, 1.0) }
+  part = if room >= soft {
+    1.0
+  } else {
+    ((edge - room).cos() - edge.cos()) / ((edge - soft).cos() - edge.cos())
+  }
+
   passed = 0.2126 * plain_linear(focus.color.red)
     + 0.7152 * plain_linear(focus.color.green)
     + 0.0722 * plain_linear(focus.color.blue)
@@ -132,6 +134,24 @@ test "so it does over the whole range of every setting" (seed: u32) {
 
       // The strongest lamps give so much that the normals' last bit shows, in a narrow fade.
       expect (F64(beam.light_at(point)) - expected).abs() <= 0.6 + 1.0e-6 * expected
+    }
+  }
+}
+
+test "a shutter that's outside the beam changes nothing, wherever it is and however it's turned" (
+  sample: Sample,
+  extra: SampleShutter,
+  clear_by: u8,
+) {
+  focus = sample.focus()
+  open = Focus { ..focus, shutters: focus.shutters.first_items(3) }
+  cut = min(focus.angle / 2.0 + F64(clear_by) / 50.0 + 0.001, 90.0)
+  shutter = Shutter { side: extra.side, cut, turn: F64(extra.turn) }
+  (without, beside) = (full(open), full(Focus { ..open, shutters: open.shutters + [shutter] }))
+  for x in -3000..=3000 by 250 {
+    for y in -3000..=3000 by 250 {
+      point = at(x, y, focus.aim.z)
+      expect beside.light_at(point) == without.light_at(point)
     }
   }
 }
