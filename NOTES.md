@@ -22,6 +22,9 @@
 - A mark is measured at its exact position, and a plan's cell at its middle.
 - A total that equals the level passes. A cue with `level=0` flags nothing.
 - A dimmer is linear: 50% gives half the light. Nothing casts a shadow or reflects.
+- A soft edge goes by the angle to the nearest edge alone, so a shutter that's outside the beam changes
+  nothing. The fade is 3t² − 2t³, where t runs from 0 to 1 with the cosine of the angle from the axis.
+  A shutter fades the light just as the cone's edge would from the same angle away.
 - A point within 10 cm of a lamp gets the light that it would get at 10 cm.
 - A lamp that points straight up or down has its right on the audience's right. Pointing down, its
   top is upstage.

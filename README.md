@@ -33,8 +33,8 @@ With `--brief`, that prints:
 
     Cue balcony: 1 of 2 marks below 200 lux
       A  juliet    344.473 lux
-      B  romeo      26.204 lux  DIM, 173.796 lux short
-           key gives 26.204 lux at 80%, and would give 32.755 lux at full
+      B  romeo      33.678 lux  DIM, 166.322 lux short
+           key gives 33.678 lux at 80%, and would give 42.097 lux at full
 
 Lengths are in meters. As the audience sees it, X runs right from the center line, Y back from the
 stage's front edge, and Z up from the floor. `face` is 1.6 unless you set it. A cue may have several

@@ -33,18 +33,19 @@ pub data Focus {
 // primary.
 pub data Filter { overall: F64, red: F64, green: F64, blue: F64 }
 
-// For a ray of unit length, `slope · ray + bias` is 0 on one of the beam's edges, and 1 where the
-// fade toward that edge begins.
-data Fade { slope: Vector, bias: F64 }
+// How the light fades toward the beam's nearest edge. `gain * cosine + bias`, for the cosine of the
+// angle from the axis, is 0 on the cone's edge and 1 where the fade begins.
+data Fade { edge_cosine: F64, edge_sine: F64, soft_sine: F64, gain: F64, bias: F64 }
 
-const no_fade = Fade { slope: Vector { x: 0.0, y: 0.0, z: 0.0 }, bias: 1.0 }
+const no_fade = Fade { edge_cosine: 0.0, edge_sine: 0.0, soft_sine: 0.0, gain: 0.0, bias: 1.0 }
 
 pub type Lamp {
   pub readonly name: Text,
   pub readonly cone: Cone,
   pub readonly filter: Filter,
   candela: Candela,
-  fades: [Fade; 5],  // the cone's, and then each shutter's
+  fade: Fade,
+  directions: [Vector; 5],  // the axis, and then each shutter's normal, of unit length
 }
 
 pub fn Lamp.new(name: Str, focus: Focus) -> Lamp {
@@ -52,8 +53,8 @@ pub fn Lamp.new(name: Str, focus: Focus) -> Lamp {
     and result.cone == Cone(focus.position, focus.aim, focus.angle, focus.shutters)
 
   cone = Cone(focus.position, focus.aim, focus.angle, focus.shutters)
-  fades = fades_of(cone, focus)
-  Lamp { name, cone, filter: filter_of(focus.color), candela: focus.candela, fades }
+  (fade, directions) = (fade_of(focus), directions_of(cone))
+  Lamp { name, cone, filter: filter_of(focus.color), candela: focus.candela, fade, directions }
 }
 
 fn filter_of(color: Color) -> Filter {
@@ -67,20 +68,43 @@ fn linear(channel: u8) -> F64 {
   if part <= 0.04045 { part / 12.92 } else { ((part + 0.055) / 1.055).pow(2.4) }
 }
 
-fn fades_of(cone: Cone, focus: Focus) -> [Fade; 5] {
-  var fades = [no_fade; 5]
-  if focus.soft == 0.0 { return fades }
+fn fade_of(focus: Focus) -> Fade {
+  if focus.soft == 0.0 { return no_fade }
 
-  edge = (focus.angle / 2.0).to_radians().cos()
-  width = (focus.angle / 2.0 - focus.soft).to_radians().cos() - edge
-  fades[0] = Fade { slope: cone.axis.vector().unit().times(1.0 / width), bias: -edge / width }
+  edge = (focus.angle / 2.0).to_radians()
+  width = (focus.angle / 2.0 - focus.soft).to_radians().cos() - edge.cos()
+  Fade {
+    edge_cosine: edge.cos(),
+    edge_sine: edge.sin(),
+    soft_sine: focus.soft.to_radians().sin(),
+    gain: 1.0 / width,
+    bias: -edge.cos() / width,
+  }
+}
+
+// The part of the light that's left on a ray, given the cosine of its angle from the axis, and the
+// sine of its angle from the nearest shutter. That shutter fades it just as the cone's edge would
+// from the same angle away, so only the nearer of the two counts.
+inline fn Fade.part(self, axis_cosine: F64, shutter_sine: F64) -> F64 {
+  shutter_cosine = (1.0 - shutter_sine * shutter_sine).sqrt()
+  as_cone = @edge_cosine * shutter_cosine + @edge_sine * shutter_sine
+  cosine = if shutter_sine < @soft_sine and as_cone < axis_cosine { as_cone } else { axis_cosine }
+
+  var inside = @gain * cosine + @bias
+  inside = if inside < 1.0 { inside } else { 1.0 }
+  inside = if inside > 0.0 { inside } else { 0.0 }
+  inside * inside * (3.0 - 2.0 * inside)
+}
+
+// A shutter that's left out is as good as one that's 90° from the axis, whose normal is the axis.
+fn directions_of(cone: Cone) -> [Vector; 5] {
+  var directions = [cone.axis.vector().unit(); 5]
   for i, blade in cone.blades {
     normal = Vector { x: F64(blade.x), y: F64(blade.y), z: F64(blade.z) }
-    slope = normal.times(1.0 / (F64(one) * focus.soft.to_radians().sin()))
-    fades[i + 1] = Fade { slope, bias: 0.0 }
+    directions[i + 1] = normal.times(1.0 / F64(one))
   }
 
-  fades
+  directions
 }
 
 // A lamp with its dimmer set.
@@ -91,23 +115,22 @@ pub data Beam { lamp: Lamp, percent: Percent }
 pub type Profile {
   peak: F64,         // millilux at one millimeter
   gap_squared: F64,  // from the lamp to the line
-  slopes: [F64; 5],
+  slopes: [F64; 5],  // a ray's dot product with each direction is slope * x + intercept
   intercepts: [F64; 5],
-  biases: [F64; 5],
+  fade: Fade,
 }
 
 // The profile of the line through the end of a ray from the lamp.
 pub fn Beam.profile(self, ray: Offset) -> Profile {
   (y, z) = (F64(ray.y), F64(ray.z))
-  var slopes = [0.0; 5], intercepts = [0.0; 5], biases = [0.0; 5]
-  for i, fade in @lamp.fades {
-    slopes[i] = fade.slope.x
-    intercepts[i] = fade.slope.y * y + fade.slope.z * z
-    biases[i] = fade.bias
+  var slopes = [0.0; 5], intercepts = [0.0; 5]
+  for i, direction in @lamp.directions {
+    slopes[i] = direction.x
+    intercepts[i] = direction.y * y + direction.z * z
   }
 
   peak = F64(@lamp.candela * @percent) * 1.0e7
-  Profile { peak, gap_squared: y * y + z * z, slopes, intercepts, biases }
+  Profile { peak, gap_squared: y * y + z * z, slopes, intercepts, fade: @lamp.fade }
 }
 
 // `x` is in millimeters to the right of the lamp.
@@ -116,14 +139,14 @@ pub inline fn Profile.inverse_distance(self, x: F64) -> F64 { 1.0 / (x * x + @ga
 // The millilux before the filter. It only means something where the cone covers the line.
 // Marks and plans both come through here, so they agree exactly.
 pub inline fn Profile.white_light(self, x: F64, inverse_distance: F64) -> F64 {
-  var inside = 1.0
-  for i in 0..5 {
-    part = (@slopes[i] * x + @intercepts[i]) * inverse_distance + @biases[i]
-    inside = if part < inside { part } else { inside }
+  depth = @slopes[0] * x + @intercepts[0]
+  var clearance = depth
+  for i in 1..5 {
+    next = @slopes[i] * x + @intercepts[i]
+    clearance = if next < clearance { next } else { clearance }
   }
 
-  inside = if inside > 0.0 { inside } else { 0.0 }
-  softened = inside * inside * (3.0 - 2.0 * inside)
+  softened = @fade.part(depth * inverse_distance, clearance * inverse_distance)
   falloff = if inverse_distance < 1.0 / nearest_distance {
     inverse_distance
   } else {
