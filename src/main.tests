@@ -169,6 +169,14 @@ test "the order of the lamps and the files doesn't show" with scenarios {
   })
 }
 
+test "a mark below a comment is still checked when the lines end with CR alone" with scenarios {
+  with_tool(() => {
+    write_file("extra", "# One more mark\rmark wings at=-6,0\r")
+    result = run_command("hall show extra -b -c dusk")
+    expect result.stdout.starts_with("Cue dusk: 4 of 5 marks below 500 lux")
+  })
+}
+
 fn refused(message: Str) -> CommandResult {
   CommandResult { exit_code: 2, stderr: "pools: {message}\n" }
 }
