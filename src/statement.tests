@@ -12,6 +12,32 @@ test "comments, blank lines, tabs, CR LF and a byte-order mark are passed over" 
   expect statements[0].settings == Map.of_pairs([("color", "#fff")])
 }
 
+// Unicode's line endings.
+table Ending | characters: Str {
+  lf         | "\n"
+  cr_lf      | "\r\n"
+  cr         | "\r"
+  vertical   | "\u{b}"
+  form_feed  | "\u{c}"
+  next_line  | "\u{85}"
+  line       | "\u{2028}"
+  paragraph  | "\u{2029}"
+}
+
+data Line { has_mark: Bool, has_comment: Bool, ending: Ending }
+
+test "every line is read, under its own number, however the lines end" (lines: List<Line>) {
+  var text = "", expected = List<(Int, List<Text>)>()
+  for i, line in lines {
+    text.add(if line.has_mark { "mark m{i}" } else { " " })
+    if line.has_comment { text.add(" # mark no") }
+    text.add(line.ending.characters)
+    if line.has_mark { expected.push((i + 1, ["m{i}"])) }
+  }
+
+  expect statements_of("f", text).map(each => (each.place.line, each.names)) == expected
+}
+
 test "numbers are read exactly, and are never rounded" {
   expect only("cue level=1.005").number("level", 0, 9).units == 1005
   expect only("cue").number("level", 0, 9, default: 2.5) == 2.5
