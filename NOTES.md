@@ -38,6 +38,8 @@
   a cue, two lamps or two marks with one name, and cues whose names differ only in case.
 - A name is one word with no comma, slash or `=`. Pictures show it in capitals without accents, and
   with `?` for a character that their font lacks.
+- A line, and so a comment, ends at any of Unicode's line endings: LF, CR LF, CR, a vertical tab, a
+  form feed, U+0085, U+2028 or U+2029.
 - `on` and `marks` belong to the last cue above them in the same file. Other lines can be in any order.
 - A mark's letter on a terminal plan is its place in that cue's list. A picture's tag rounds down to
   whole lux.

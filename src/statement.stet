@@ -1,5 +1,6 @@
 // The lines of a plot file. Each is a keyword, some names and some settings, as in
 // `on moon window at=70`. A word that starts with # begins a comment.
+import unicode
 
 pub data Place { file: Text, line: Int }
 
@@ -26,7 +27,8 @@ pub type Statement {
 
 pub fn statements_of(file: Str, text: Str) -> List<Statement> {
   var statements = List<Statement>()
-  for index, line in text.trim_prefix("\u{feff}").lines() {
+  unified = text.trim_prefix("\u{feff}").replace("\r\n", "\n")
+  for index, line in unicode.split_where(unified, ends_line) {
     words = line.words().list()
     comment = words.find_where(word => word.starts_with("#")) else words.size
     if comment > 0 {
@@ -36,6 +38,9 @@ pub fn statements_of(file: Str, text: Str) -> List<Statement> {
 
   statements
 }
+
+// Whatever an editor may show as a new line has to end a comment too.
+fn ends_line(c: Char) -> Bool { c is '\n'..='\r' | '\u{85}' | '\u{2028}' | '\u{2029}' }
 
 fn statement_of(place: Place, words: [Str]) -> Statement {
   require words.size > 0
