@@ -145,6 +145,14 @@ test "a dim mark's tag goes over a lit one's" {
   expect canvas.shows("ann 0 dim", 154, 59, ink, alarm)
 }
 
+test "a tag doesn't lose its last digits to the mark beside it" {
+  readings = [
+    reading_at("romeo", 0, 500, 1_289_000, false),
+    reading_at("nurse", 480, 500, 240_000, false),
+  ]
+  expect labeled(readings, 0).shows("romeo 1289", 201, 89, ink, paper)
+}
+
 test "a picture says how many marks are dim, and whether it's brightened" {
   readings = [reading_at("ann", 0, 800, 0, true), reading_at("bo", 0, 400, 200_000, false)]
   expect labeled(readings, 0).shows("Cue one: 1 of 2 marks below 200 lux", 126, 10, ink, paper)

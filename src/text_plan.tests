@@ -77,3 +77,16 @@ test "marks past Z are drawn too" {
   plan = plan_of("stage width=15 depth=1\ncue one level=1\n{marks.join("\n")}").join("\n")
   for i in 1..28 { expect plan.count("!{report.label(i)}!") == 1 }
 }
+
+test "a lit mark between two dim ones isn't drawn as dim" {
+  plan = plan_of("""
+    stage width=7.6 depth=0.2
+    lamp a at=0.05,0.1,5 aim=b beam=4 candela=10000
+    mark a at=-0.15,0.1
+    mark b at=0.05,0.1
+    mark c at=0.25,0.1
+    cue one level=100
+      on a
+    """)
+  expect plan[1].trim_chars(ascii_set(" |")) == "!A!#!C!"
+}
