@@ -153,6 +153,35 @@ test "a tag doesn't lose its last digits to the mark beside it" {
   expect labeled(readings, 0).shows("romeo 1289", 201, 89, ink, paper)
 }
 
+// Someone in a line across the stage, a number of pixels from its center.
+data Actor { offset: Int where -100 <= it < 100, lux: u16, is_dim: Bool }
+
+type Cast = List<Actor> where it.size <= 6
+
+test "in any crowd, all the lettering around the marks belongs to a tag that's whole" (cast: Cast) {
+  canvas = labeled(
+    cast.map(actor => reading_at("m", 10 * actor.offset, 500, 1000 * Int(actor.lux), actor.is_dim)),
+    0,
+  )
+
+  // The crosses are in row 80, and these are the rows of lettering under them and over them.
+  for top in [89, 64] {
+    var lettered = Set<Int>()
+    for actor in cast {
+      tag = "m {actor.lux}{if actor.is_dim { " dim" } else { "" }}"
+      left = 230 + actor.offset - (6 * tag.size + 3) / 2 + 2
+      if canvas.shows(tag, left, top, ink, if actor.is_dim { alarm } else { paper }) {
+        for x in left..left + 6 * tag.size - 1 { lettered.add(x) }
+      }
+    }
+
+    expect cast.is_empty() or top == 64 or not lettered.is_empty()
+    for x in 0..canvas.width {
+      for y in top..top + 7 { expect canvas.color_at(x, y) != ink or lettered.has(x) }
+    }
+  }
+}
+
 test "a picture says how many marks are dim, and whether it's brightened" {
   readings = [reading_at("ann", 0, 800, 0, true), reading_at("bo", 0, 400, 200_000, false)]
   expect labeled(readings, 0).shows("Cue one: 1 of 2 marks below 200 lux", 126, 10, ink, paper)

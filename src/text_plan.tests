@@ -1,5 +1,6 @@
 import ./light { total_at }
 import ./meter
+import ./plot { Mark }
 import ./reader
 import ./samples { Sample }
 import ./space { Point }
@@ -89,4 +90,24 @@ test "a lit mark between two dim ones isn't drawn as dim" {
       on a
     """)
   expect plan[1].trim_chars(ascii_set(" |")) == "!A!#!C!"
+}
+
+// Someone in a line across the stage, a number of cells from its left side.
+data Actor { column: Int where 0 <= it <= 75, is_dim: Bool }
+
+test "in any crowd, each mark's tag is whole, on the plan or named under it" (actors: List<Actor>) {
+  readings = List.filled_by(actors.size, i => {
+    point = Point { x: 100 * actors[i].column - 3750, y: 100, z: 0 }
+    Reading { mark: Mark { name: "m", point }, total: 0, is_dim: actors[i].is_dim, reaches: [] }
+  })
+
+  plan = draw(Stage { width: 7600, depth: 200, face: 0 }, [], 1, readings).replace(legend, "")
+  var rest = Text(plan.lines()[1])
+  for i, actor in actors {
+    tag = if actor.is_dim { "!{report.label(i)}!" } else { "({report.label(i)})" }
+    expect plan.count(tag) == 1
+    rest = rest.replace(tag, " ")
+  }
+
+  expect rest.replace(" ", "") == "||"
 }
