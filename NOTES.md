@@ -43,5 +43,7 @@
 - `on` and `marks` belong to the last cue above them in the same file. Other lines can be in any order.
 - A mark's letter on a terminal plan is its place in that cue's list. A picture's tag rounds down to
   whole lux.
+- Tags never overlap, and dim marks get theirs first. A terminal plan names those that it had no room
+  for in a line under it. A picture moves a tag above its cross, or failing that draws just the cross.
 - A picture's cells are whole millimeters, so it can be smaller than `--size`. It replaces an older
   picture of the same cue, but never an input.

@@ -7,6 +7,7 @@ import ./meter { Reading }
 import ./plot { Cue, Level, Stage }
 import ./raster
 import ./report
+import ./room { Patch, Room }
 import ./space { Point }
 
 // The most pixels along the stage's longer side.
@@ -102,31 +103,36 @@ fn Layout.pixel_at(self, point: Point) -> (Int, Int) {
   (@left + @grid.column_at(point.x), @top + @grid.row_at(point.y))
 }
 
-// Each mark is a cross with a tag under it. The crosses go over all the tags, and dim marks go over
-// lit ones.
+// Each mark is a cross with a tag. Dim marks have the first choice of room for their tags. The
+// crosses go over all the tags, and dim ones go over lit ones.
 fn draw_marks(edit canvas: Canvas, layout: Layout, readings: [Reading]) {
-  scale = layout.scale
-  ordered = readings.sorted_by(reading => reading.is_dim)
-  for reading in ordered {
-    (x, y) = layout.pixel_at(reading.mark.point)
-    tag = "{reading.mark.name} {reading.total / 1000}{if reading.is_dim { " dim" } else { "" }}"
-    width = (font.width_of(tag) + 4) * scale
-    left = max(min(x - width / 2, layout.width - width), 0)
-    canvas.fill(
-      left,
-      y + 7 * scale,
-      width,
-      (font.height + 4) * scale,
-      if reading.is_dim { alarm } else { paper },
-    )
-    font.write(edit canvas, tag, left + 2 * scale, y + 9 * scale, scale, ink)
+  var room = Room()
+  for reading in readings.sorted_by(reading => not reading.is_dim) {
+    draw_tag(edit canvas, edit room, layout, reading)
   }
 
-  for reading in ordered {
+  scale = layout.scale
+  for reading in readings.sorted_by(reading => reading.is_dim) {
     (x, y) = layout.pixel_at(reading.mark.point)
     (outline, color) = if reading.is_dim { (ink, alarm) } else { (paper, ink) }
     draw_cross(edit canvas, x, y, 11 * scale, 4 * scale, outline)
     draw_cross(edit canvas, x, y, 9 * scale, 2 * scale, color)
+  }
+}
+
+// A tag goes under its cross, or else over it, clear of the heading. With no room, it's left out.
+fn draw_tag(edit canvas: Canvas, edit room: Room, layout: Layout, reading: Reading) {
+  scale = layout.scale
+  (x, y) = layout.pixel_at(reading.mark.point)
+  tag = "{reading.mark.name} {reading.total / 1000}{if reading.is_dim { " dim" } else { "" }}"
+  (width, height) = ((font.width_of(tag) + 4) * scale, (font.height + 4) * scale)
+  left = max(min(x - width / 2, layout.width - width), 0)
+  for top in [y + 7 * scale, y - 7 * scale - height] {
+    if top >= layout.top - height and room.reserve(Patch { left, top, width, height }) {
+      canvas.fill(left, top, width, height, if reading.is_dim { alarm } else { paper })
+      font.write(edit canvas, tag, left + 2 * scale, top + 2 * scale, scale, ink)
+      return
+    }
   }
 }
 

@@ -139,7 +139,7 @@ test "a tag has its mark's name and whole lux, and says if it's dim" {
   expect canvas.shows("bo 1234", 260, 99, ink, paper)
 }
 
-test "a dim mark's tag goes over a lit one's" {
+test "a dim mark's tag gets its place before a lit one's" {
   canvas =
     labeled([reading_at("ann", -500, 800, 0, true), reading_at("bo", -500, 800, 200_000, false)], 0)
   expect canvas.shows("ann 0 dim", 154, 59, ink, alarm)
@@ -151,6 +151,12 @@ test "a tag doesn't lose its last digits to the mark beside it" {
     reading_at("nurse", 480, 500, 240_000, false),
   ]
   expect labeled(readings, 0).shows("romeo 1289", 201, 89, ink, paper)
+  expect labeled(readings, 0).shows("nurse 240", 252, 64, ink, paper)
+}
+
+test "a tag isn't moved up into the heading" {
+  canvas = labeled([reading_at("ann", 0, 1000, 0, true), reading_at("bo", 0, 1000, 0, true)], 0)
+  expect canvas.shows("Cue one: 2 of 2 marks below 200 lux", 126, 10, ink, paper)
 }
 
 // Someone in a line across the stage, a number of pixels from its center.

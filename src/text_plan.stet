@@ -5,6 +5,8 @@ import ./meter { Reading }
 import ./plot { Level, Stage }
 import ./raster
 import ./report
+import ./room { Patch, Room }
+import ./space { Point }
 
 const legend = "  blank: no light   . :  below the level   + #  at it or above   !A!  a dim mark"
 
@@ -15,20 +17,30 @@ pub fn draw(stage: Stage, beams: [Beam], level: Level, readings: [Reading]) -> T
     raster.light_row(beams, grid.row(index)).totals.map(total => shade(total, level))
   })
 
-  // Dim marks come last, so that a lit one never hides them.
-  for is_dim in [false, true] {
+  // Dim marks come first, so that a lit one never takes their room.
+  var room = Room(), crowded_out = List<Text>()
+  for is_dim in [true, false] {
     for i, reading in readings {
       if reading.is_dim != is_dim { continue }
       tag = if is_dim { "!{report.label(i)}!" } else { "({report.label(i)})" }
-      point = reading.mark.point
-      write_centered(edit lines[grid.row_at(point.y)], grid.column_at(point.x), tag)
+      patch = patch_for(tag, reading.mark.point, grid)
+      if room.reserve(patch) {
+        lines[patch.top][patch.left..patch.left + patch.width].copy_from(tag.bytes[..patch.width])
+      } else {
+        crowded_out.push(tag)
+      }
     }
   }
 
   border = "  +{"-".repeat(grid.columns)}+\n"
   var text = copy border
   for line in lines { text.add("  |{line.utf8_lossy()}|\n") }
-  "{text}{border}{legend}\n"
+  text.add("{border}{legend}\n")
+  if not crowded_out.is_empty() {
+    text.add("  too near another mark to draw: {crowded_out.join(" ")}\n")
+  }
+
+  text
 }
 
 fn shade(total: Int, level: Level) -> u8 {
@@ -43,8 +55,8 @@ fn shade(total: Int, level: Level) -> u8 {
 }
 
 // A tag near the side is moved in, and one that's wider than the whole plan is cut.
-fn write_centered(edit line: List<u8>, column: Int, tag: [u8]) {
-  shown = tag.first_items(line.size)
-  start = (column - shown.size / 2).clamp(0, line.size - shown.size)
-  line[start..start + shown.size].copy_from(shown)
+fn patch_for(tag: Str, point: Point, grid: Grid) -> Patch {
+  width = min(tag.size, grid.columns)
+  left = (grid.column_at(point.x) - width / 2).clamp(0, grid.columns - width)
+  Patch { left, top: grid.row_at(point.y), width, height: 1 }
 }
