@@ -66,6 +66,11 @@ test refusal {
   "marks"                                   => "'marks' needs at least one name"
 }
 
+test "a cue that's given twice is named as it was written" {
+  expect refusal("cue Straße level=1\ncue Straße level=2")
+    == "f:12: there's already a cue named 'Straße'"
+}
+
 // A plot with one line of each kind, in which the line that has this keyword is replaced.
 fn with_line(keyword: Str, line: Str) -> Text {
   lines = [
