@@ -71,6 +71,20 @@ test "a cue that's given twice is named as it was written" {
     == "f:12: there's already a cue named 'Straße'"
 }
 
+test "any name that's taken is refused in the spelling that took it" (picks: List<u8>) {
+  letters: List<Text> = ["a", "B", "é", "É", "e\u{301}", "ß", "Σ", "ς", "7", "-"]
+  name = "Q{picks.map(pick => letters[pick % letters.size]).join("")}"
+  (keyword, again, settings) = each(
+    ("mark", name, "at=0,0"),
+    ("lamp", name, "at=0,0,5 aim=a beam=9 candela=1"),
+    ("cue", name, "level=1"),
+    ("cue", name.replace("Q", "q"), "level=1"),
+  )
+
+  expect refusal("{keyword} {name} {settings}\n{keyword} {again} {settings}")
+    == "f:12: there's already a {keyword} named '{name}'"
+}
+
 // A plot with one line of each kind, in which the line that has this keyword is replaced.
 fn with_line(keyword: Str, line: Str) -> Text {
   lines = [
