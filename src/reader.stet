@@ -226,7 +226,7 @@ fn cues_of(statements: [Statement], lamp_names: Names, mark_names: Names) -> Lis
   claim if succeeds { keep_marks(result, statements, statements.size, mark_names) }
   claim if succeeds { keep_lamps(result, statements, statements.size, lamp_names) }
 
-  var cues = List<Cue>(), cue_names = Names { kind: :cue }, last_cue_file: Text? = none
+  var cues = List<Cue>(), names_by_key = Map<Text, Text>(), last_cue_file: Text? = none
   for at, statement in statements {
     invariant cues.size == cue_above(statements, at) + 1
     invariant need_marks_lines(cues, statements, at)
@@ -239,12 +239,14 @@ fn cues_of(statements: [Statement], lamp_names: Names, mark_names: Names) -> Lis
         statement.allow(["level"])
 
         // A cue names its picture's file, and some disks ignore case.
-        cue_names.add(unicode.name_key(statement.only_name()), statement)
-        cues.push(Cue {
-          name: statement.only_name(),
-          level: statement.number("level", 0, 1_000_000).units,
-        })
+        name = statement.only_name()
+        key = unicode.name_key(name)
+        if names_by_key.get(key) is some(earlier) {
+          fail statement.mistake("there's already a cue named '{earlier}'")
+        }
 
+        names_by_key[key] = name
+        cues.push(Cue { name, level: statement.number("level", 0, 1_000_000).units })
         last_cue_file = statement.place.file
       }
       :on => {
