@@ -57,6 +57,11 @@ fn chosen_cues(plot: Plot, names: [Text]) -> List<Cue> {
 }
 
 fn save_picture(folder: Path, cue: Cue, contents: [u8], inputs: [cli.File]) {
+  // Nothing is saved until it's been found to be none of the inputs.
+  claim before io.save(saved, _, _) {
+    every input in inputs { io.is_same_file(saved, input.path()) returned false }
+  }
+
   path: Path = "{folder}/cue-{cue.name}.png"
   io.make_folders(folder)
   for input in inputs {
