@@ -5,7 +5,7 @@
 part proofs/spans
 
 import ./cone { Cone, along, clears_shutters, is_in_angle, is_in_front, one, rounding_margin }
-import ./space { Point, max_coordinate }
+import ./space { Distance, Point, max_coordinate }
 
 pub type Column = Int where 0 <= it <= 2 * max_coordinate + 1
 pub type Step = Int where 1 <= it <= 2 * max_coordinate
@@ -27,6 +27,7 @@ const empty = Span { start: 0, end: 0 }
 
 pub fn span_of(cone: Cone, row: Row) -> Span {
   claim terminates
+  claim never panics
   claim result.end <= row.size
   claim every column in result.start..result.end {
     is_in_front(cone, row.point(column)) and clears_shutters(cone, row.point(column))
@@ -58,6 +59,7 @@ pub fn span_of(cone: Cone, row: Row) -> Span {
 
 // The part of the span in which `first + slope * step * column` is positive.
 fn Span.where_positive(self, first: Int, slope: Int, step: Step) -> Span {
+  proved require -(1 << 62) <= first <= 1 << 62, -one <= slope <= one
   claim result.end <= @end
   claim every column: Int {
     (result.start <= column < result.end)
@@ -78,7 +80,13 @@ fn Span.where_positive(self, first: Int, slope: Int, step: Step) -> Span {
 }
 
 // A cone's `insideness` along a row, as a·x² + 2b·x + c, where x is measured from the lamp.
-data Quadratic { a: i128, b: i128, c: i128, first_x: Int, step: Step }
+data Quadratic {
+  a: i128 where -(1 << 82) <= it <= 1 << 82,
+  b: i128 where -(1 << 101) <= it <= 1 << 101,
+  c: i128 where -(1 << 124) <= it <= 1 << 124,
+  first_x: Distance,
+  step: Step,
+}
 
 spec fn value_at(quadratic: Quadratic, column: Int) -> Int {
   x = quadratic.first_x + column * quadratic.step
@@ -104,17 +112,25 @@ fn quadratic_of(cone: Cone, row: Row) -> Quadratic {
   }
 }
 
-fn Quadratic.is_inside(self, column: Int) -> Bool {
+// The column is near enough to the lamp for the quadratic's value there to fit in 128 bits.
+spec fn is_in_hall(quadratic: Quadratic, column: Int) -> Bool {
+  quadratic.first_x + column * quadratic.step <= 2 * max_coordinate
+}
+
+fn Quadratic.is_inside(self, column: Column) -> Bool {
+  proved require is_in_hall(self, column)
+  claim never panics
   claim result == (value_at(self, column) > 0)
 
-  x = @first_x + column * @step
+  x: Distance = @first_x + column * @step
+  prove -(1 << 102) <= @a * x <= 1 << 102
   (@a * x + 2 * @b) * x + @c > 0
 }
 
 // Narrows a span that's all in front of the lamp. Floating point guesses each end, and exact tests
 // then move it to the true one, so a bad guess only costs time.
 fn Span.within_cone(self, quadratic: Quadratic) -> Span {
-  proved require has_no_gap(quadratic, self)
+  proved require has_no_gap(quadratic, self), is_in_hall(quadratic, @end - 1)
   claim result == empty or (@start <= result.start and result.end <= @end)
   claim every column in @start..@end {
     (result.start <= column < result.end) == (value_at(quadratic, column) > 0)
@@ -141,6 +157,7 @@ fn Span.within_cone(self, quadratic: Quadratic) -> Span {
 // Finds a column that's inside the cone, if any is. A quadratic is highest at an end of the span,
 // or next to its vertex.
 fn Span.inside_column(self, quadratic: Quadratic) -> Column? {
+  proved require is_in_hall(quadratic, @end - 1)
   claim if result is some(column) { @start <= column < @end and value_at(quadratic, column) > 0 }
   claim if result is none {
     every column in @start..@end { value_at(quadratic, column) <= 0 }
