@@ -57,11 +57,6 @@ fn chosen_cues(plot: Plot, names: [Text]) -> List<Cue> {
 }
 
 fn save_picture(folder: Path, cue: Cue, contents: [u8], inputs: [cli.File]) {
-  // Nothing is saved until it's been found to be none of the inputs.
-  claim before io.save(saved, _, _) {
-    every input in inputs { io.is_same_file(saved, input.path()) returned false }
-  }
-
   path: Path = "{folder}/cue-{cue.name}.png"
   io.make_folders(folder)
   for input in inputs {
@@ -126,6 +121,11 @@ fn run(options: Options) -> Exit {
       asked = plot.cues.filter(cue => options.cue.is_empty() or options.cue.has(cue.name))
       result == verdict_on(plot, asked)
     }
+  }
+
+  // Nothing is saved over any of the files on the command line.
+  claim before io.save(saved, _, _) {
+    every input in options.files { io.is_same_file(saved, input.path()) returned false }
   }
 
   plot = read_plot(options.files)
