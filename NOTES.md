@@ -6,7 +6,13 @@
 - **Which lamps "reach" a dim mark?** Both readings are served: every lamp whose cone and shutters
   admit the mark is listed, and those that are off in the cue say so.
 - **Which side is the edge on?** The dark side. A point exactly on a cone's edge or a shutter's cut
-  gets nothing, so two lamps that are cut to the very same line leave that line dark.
+  gets nothing, so two lamps that are cut to the very same line leave that line dark. A mark
+  on that seam is told that no lamp reaches it, in the middle of a bright plan.
+- **Should a plot with no marks pass?** It does, with "0 of 0 marks" and exit code 0, so that a hall
+  can be drawn before the show is blocked. But forgetting the file of marks then looks like success
+  to a script. It could be refused instead.
+- **How large can a rig be?** Every lamp that reaches a mark is kept, even for a lit mark, so 3,000
+  lamps that each reach 3,000 marks take 580 MB. Keeping them for dim marks alone would lift that.
 
 ## Rules that must always hold
 1. A total is the exact sum of what each lamp gives, in whole millilux, whatever order the lamps are
@@ -16,10 +22,11 @@
 4. A mark is flagged exactly when its total is below the cue's level. Brightening the picture never
    changes that.
 5. A dim mark is listed with every lamp that reaches it, and with no other.
-6. The plan shows at each spot the same light that a mark on that spot would get.
+6. Each cell of a plan shows the same light that a mark at its middle would get.
 
 ## Other rules
-- A mark is measured at its exact position, and a plan's cell at its middle.
+- A mark is measured at its exact position, and a plan's cell at its middle, so a plan can miss a
+  dark strip that's narrower than a cell.
 - A total that equals the level passes. A cue with `level=0` flags nothing.
 - A dimmer is linear: 50% gives half the light. Nothing casts a shadow or reflects.
 - A soft edge goes by the angle to the nearest edge alone, so a shutter that's outside the beam changes
@@ -28,7 +35,7 @@
 - A point within 10 cm of a lamp gets the light that it would get at 10 cm.
 - A lamp that points straight up or down has its right on the audience's right. Pointing down, its
   top is upstage.
-- A number has at most three decimals, and one with more is refused, not rounded. Candela and
+- A number is a whole count of thousandths, and a finer one is refused, not rounded. Candela and
   percentages are whole.
 - The ranges keep the integer arithmetic exact, and input outside them is refused: positions within
   500 m, a stage's sides from 0.1 to 400 m, `face` up to 400 m, `beam` from 1° to 179°, `soft` up to
@@ -45,5 +52,6 @@
   whole lux.
 - Tags never overlap, and dim marks get theirs first. A terminal plan names those that it had no room
   for in a line under it. A picture moves a tag above its cross, or failing that draws just the cross.
+  A cross goes over any tag, and a heading or a tag that's wider than the picture is cut off.
 - A picture's cells are whole millimeters, so it can be smaller than `--size`. It replaces an older
   picture of the same cue, but never an input.

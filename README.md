@@ -71,14 +71,15 @@ These are proved, for every run that doesn't panic. Each group ends with where i
 - A mark's total is the exact sum of each lamp's millilux, in whatever order the lamps come.
 - A mark gets nothing from a lamp that's off, or if it's behind that lamp, beyond its shutters or
   outside its cone.
-- A lamp's span in a row has exactly the cells that it covers.
+- A lamp's span in a row has exactly the cells that it covers, and solving it never overflows.
 - A cell's total is exactly what a mark at its middle would get, and its red, green and blue are
   exact sums too. All four ignore the order of the lamps, and are 0 unless a lamp that's on covers
   the cell.
 - A lamp's cone starts where it hangs, faces its aim and has a plane for each shutter. A lit point
   clears each plane by more than rounding to the nearest integers could have moved it.
 - Only tested, against plain trigonometry: that the cone's width and the shutters' planes match the
-  angles given, and how bright a lamp is where it does reach. Marks and cells share that formula.
+  angles given, and how bright a lamp is where it does reach, including its soft edge. Marks and
+  cells share that formula.
 
 **From the light to the report and the exit code**
 
@@ -92,15 +93,17 @@ These are proved, for every run that doesn't panic. Each group ends with where i
   readings.
 - A run that gets through its cues exits with 1 if any that was asked for has a mark below its
   level, and otherwise with 0. One that fails on the way exits with neither.
+- A picture is only saved after checking that its file is none of the inputs.
 - Only tested: the words and numbers within a line, the heading's count, the order of the lamps
   under a mark, reading the command line, and that every cue that was asked for is printed once.
 
 **Drawing** is only tested, except that a character is `+` or `#` exactly when the total that it's
-given is lit and at the level. That leaves where the cells lie, the marks on a plan, and a picture's
-colors, stripes, labels and file, including that brightening moves no stripe.
+given is lit and at the level, and that the room reserved for two tags never overlaps. That leaves
+where the cells lie, the marks on a plan, that each tag keeps to its room, and a picture's colors,
+stripes, labels and file, including that brightening moves no stripe.
 
-Overflow and indexes are checked as it runs, where the compiler couldn't rule them out. Tests try
-the corners of the largest hall, and a million of the strongest lamps.
+Other overflow, and indexes, are checked as it runs where the compiler couldn't rule them out. Tests
+try the corners of the largest hall, and a million of the strongest lamps.
 
 On four cores, 1,000 lamps and 1,000 marks take 0.25 s with a picture of the usual size, and 7 s and
 260 MB with the largest.
