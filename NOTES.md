@@ -1,18 +1,9 @@
 # Notes
 
 ## Open questions
-- **Does backlight count?** The spec doesn't say which way an actor faces. A lamp gives a mark what a
-  face turned toward that lamp would get, so a mark that's lit only from behind can pass.
-- **Which lamps "reach" a dim mark?** Both readings are served: every lamp whose cone and shutters
-  admit the mark is listed, and those that are off in the cue say so.
-- **Which side is the edge on?** The dark side. A point exactly on a cone's edge or a shutter's cut
-  gets nothing, so two lamps that are cut to the very same line leave that line dark. A mark
-  on that seam is told that no lamp reaches it, in the middle of a bright plan.
 - **Should a plot with no marks pass?** It does, with "0 of 0 marks" and exit code 0, so that a hall
   can be drawn before the show is blocked. But forgetting the file of marks then looks like success
   to a script. It could be refused instead.
-- **How large can a rig be?** Every lamp that reaches a mark is kept, even for a lit mark, so 3,000
-  lamps that each reach 3,000 marks take 580 MB. Keeping them for dim marks alone would lift that.
 
 ## Rules that must always hold
 1. A total is the exact sum of what each lamp gives, in whole millilux, whatever order the lamps are
@@ -25,6 +16,13 @@
 6. Each cell of a plan shows the same light that a mark at its middle would get.
 
 ## Other rules
+- Settled by the owner: lamps that are off are listed under a dim mark, since they say what to bring
+  up.
+- Settled by the owner: a point exactly on an edge is dark, even on the seam between two lamps, since
+  that errs toward a warning.
+- Settled by the owner: a mark counts light from every direction, backlight included.
+- Settled by the owner: the memory for thousands of overlapping lamps and marks is acceptable. 3,000
+  lamps that each reach 3,000 marks take 580 MB.
 - A mark is measured at its exact position, and a plan's cell at its middle, so a plan can miss a
   dark strip that's narrower than a cell.
 - A total that equals the level passes. A cue with `level=0` flags nothing.

@@ -51,7 +51,12 @@ stage's front edge, and Z up from the floor. `face` is 1.6 unless you set it. A 
 | `color=RRGGBB` | Optional. A filter, which passes light by its luminance, so pure blue passes 7% |
 | `top=`, `bottom=`, `left=`, `right=` | Optional shutters, as seen from behind the lamp. `top=8` cuts 8° above the axis, `top=-2` goes 2° past it, and `top=8,15` also turns the blade 15° clockwise |
 
-A lamp gives candela × dimmer × filter × fade ÷ distance² lux, rounded once to a millilux.
+A lamp gives candela × dimmer × filter × fade ÷ distance² lux, rounded once to a millilux. A mark counts
+light from every direction, backlight included, so one that's lit only from behind can pass.
+
+A point exactly on a cone's edge or a shutter's cut is dark, which errs toward a warning. That holds
+even on the seam between two lamps that are cut to the same line, so a mark there is told that no
+lamp reaches it.
 
 ## What's proved, and what's tested
 

@@ -177,6 +177,38 @@ test "a mark below a comment is still checked when the lines end with CR alone" 
   })
 }
 
+test "a mark on the seam between two lamps is dark, and one just beside it is lit" with scenarios {
+  seam = """
+    stage width=8 depth=4
+    mark seam at=0,2
+    mark beside at=0.001,2
+    lamp west at=0,2,5.6 aim=0,2,0 beam=40 candela=16000 right=0
+    lamp east at=0,2,5.6 aim=0,2,0 beam=40 candela=16000 left=0
+    cue split level=200
+      on west east
+    """
+  expected = """
+    Cue split: 1 of 2 marks below 200 lux
+      A  seam        0.000 lux  DIM, 200.000 lux short
+           no lamp reaches it
+      B  beside   1000.000 lux
+
+    """
+  with_tool(() => {
+    write_file("seam", seam)
+    expect run_command("seam --brief") == CommandResult { exit_code: 1, stdout: expected }
+  })
+}
+
+test "a lamp gives a mark as much from upstage as from the front" with scenarios {
+  with_tool(() => {
+    write_file("hall", "stage width=8 depth=8\nmark m at=0,4\ncue one level=1000\non a")
+    write_file("rig", "lamp a at=0,{each(0, 8)},1.6 aim=m beam=20 candela=16000")
+    expect run_command("hall rig --brief")
+      == CommandResult { stdout: "Cue one: 0 of 1 mark below 1000 lux\n  A  m   1000.000 lux\n" }
+  })
+}
+
 fn refused(message: Str) -> CommandResult {
   CommandResult { exit_code: 2, stderr: "pools: {message}\n" }
 }
