@@ -232,6 +232,110 @@ test "in any crowd, all the lettering around the marks belongs to a tag that's w
   }
 }
 
+// The pixels that are spoken for, kept one by one.
+type PlainRoom { taken: Set<(Int, Int)> = Set() }
+
+fn PlainRoom.add(edit self, left: Int, top: Int, width: Int, height: Int) {
+  for y in top..top + height {
+    for x in left..left + width { @taken.add((x, y)) }
+  }
+}
+
+fn PlainRoom.is_clear(self, left: Int, top: Int, width: Int, height: Int) -> Bool {
+  every y in top..top + height {
+    every x in left..left + width { not @taken.has((x, y)) }
+  }
+}
+
+// Someone in a huddle, a number of pixels from its upstage left corner.
+data Huddler {
+  across: Int where 0 <= it < 80,
+  down: Int where 0 <= it < 50,
+  name: Name,
+  is_dim: Bool,
+}
+
+table Name | letters: Int {
+  short    | 1
+  usual    | 5
+  long     | 30
+  too_wide | 80
+}
+
+type Huddle = List<Huddler> where it.size <= 8
+type Scale = Int where 1 <= it <= 3
+
+// Checks a picture against the plain version of its marks. That draws the tags last, and never on a
+// pixel that's taken, so it only matches if every tag is whole. The cells are 10 mm.
+fn check_huddle(huddle: [Huddler], corner: Int, scale: Int) {
+  (columns, rows, margin) = (410 * scale, 50 * scale, 30 * scale)
+  stage = Stage { width: 10 * columns, depth: 10 * rows, face: 0 }
+  (cue, look) = (Cue { name: "one", level: 1000 }, Look { size: columns, brighten: 0 })
+
+  // The remainders reach the pixels between the multiples of the scale.
+  spots = huddle.map(
+    each => (
+      margin + (corner + each.across) * scale + each.down % scale,
+      margin + each.down * scale + each.across % scale,
+    )
+  )
+  readings = List.filled_by(huddle.size, i => {
+    (x, y) = (10 * (spots[i].0 - margin) + 5, 10 * (spots[i].1 - margin) + 5)
+    name = "m".repeat(huddle[i].name.letters)
+    reading_at(name, x - stage.width / 2, stage.depth - y, 1000 * i, huddle[i].is_dim)
+  })
+
+  var expected = draw(stage, [], cue, [], look), plain = PlainRoom {}
+  heading = report.heading(cue, readings)
+  heading_width = (6 * heading.size - 1) * scale
+  heading_left = expected.width / 2 - heading_width / 2
+  expected.fill(0, 10 * scale, expected.width, 7 * scale, paper)
+  font.write(edit expected, heading, heading_left, 10 * scale, scale, ink)
+  plain.add(heading_left - 2 * scale, 8 * scale, heading_width + 4 * scale, 11 * scale)
+
+  for is_dim in [false, true] {
+    (outline, color) = if is_dim { (ink, alarm) } else { (paper, ink) }
+    for i, (x, y) in spots {
+      if huddle[i].is_dim != is_dim { continue }
+      for (long, thick, paint) in [(11, 4, outline), (9, 2, color)] {
+        for (width, height) in [(long * scale, thick * scale), (thick * scale, long * scale)] {
+          expected.fill(x - width / 2, y - height / 2, width, height, paint)
+          plain.add(x - width / 2, y - height / 2, width, height)
+        }
+      }
+    }
+  }
+
+  for is_dim in [true, false] {
+    for i, (x, y) in spots {
+      if huddle[i].is_dim != is_dim { continue }
+      tag = "{readings[i].mark.name} {i}{if is_dim { " dim" } else { "" }}"
+      (width, height, gap) = ((6 * tag.size + 3) * scale, 11 * scale, 7 * scale)
+      centered = max(min(x - width / 2, expected.width - width), 0)
+      var places: List<(Int, Int)> = [(centered, y + gap), (centered, y - gap - height)]
+      if x + gap + width <= expected.width { places.push((x + gap, y - height / 2)) }
+      if x - gap - width >= 0 { places.push((x - gap - width, y - height / 2)) }
+
+      some((left, top)) =
+        places.first_where(at => plain.is_clear(at.0, at.1, width, height)) else continue
+      plain.add(left, top, width, height)
+      expected.fill(left, top, width, height, if is_dim { alarm } else { paper })
+      font.write(edit expected, tag, left + 2 * scale, top + 2 * scale, scale, ink)
+    }
+  }
+
+  is_alike = draw(stage, [], cue, readings, look) == expected
+  expect is_alike
+}
+
+// The huddle stands at the left side, at each end of the heading, and at the right side.
+test "in any huddle, each tag is whole, in the first place that's clear" (
+  huddle: Huddle,
+  scale: Scale,
+) {
+  check_huddle(huddle, each(0, 50, 280, 330), scale)
+}
+
 test "a picture says how many marks are dim, and whether it's brightened" {
   readings = [reading_at("ann", 0, 800, 0, true), reading_at("bo", 0, 400, 200_000, false)]
   expect labeled(readings, 0).shows("Cue one: 1 of 2 marks below 200 lux", 126, 10, ink, paper)
