@@ -14,6 +14,7 @@
    changes that.
 5. A dim mark is listed with every lamp that reaches it, and with no other.
 6. Each cell of a plan shows the same light that a mark at its middle would get.
+7. No cross or tag covers any part of a tag in a picture.
 
 ## Other rules
 - Settled by the owner: lamps that are off are listed under a dim mark, since they say what to bring
@@ -49,7 +50,12 @@
 - A mark's letter on a terminal plan is its place in that cue's list. A picture's tag rounds down to
   whole lux.
 - Tags never overlap, and dim marks get theirs first. A terminal plan names those that it had no room
-  for in a line under it. A picture moves a tag above its cross, or failing that draws just the cross.
-  A cross goes over any tag, and a heading or a tag that's wider than the picture is cut off.
+  for in a line under it.
+- A picture's tag goes in the first of these places that's clear of every cross, every earlier tag and
+  the heading: under its cross, above it, to its right, to its left. With none, just the cross is
+  drawn. A cross takes up only its two bars, and the heading its lettering and a border like a tag's.
+- A tag under or above its cross is moved in from the picture's side. One beside its cross is level
+  with it, and wholly inside the picture. A tag may cover a ruler. A heading or a tag that's wider
+  than the picture is cut off.
 - A picture's cells are whole millimeters, so it can be smaller than `--size`. It replaces an older
   picture of the same cue, but never an input.

@@ -10,7 +10,8 @@ you asked for, with the lamps that reach them.
 
 Plans are printed in the terminal, unless you pass `--brief`. `--out` also saves each in color, as
 `cue-NAME.png`, with stripes over whatever is below the level. `--size` sets the picture's pixels,
-and `--brighten` its exposure in stops.
+and `--brighten` its exposure in stops. Each mark is a cross, with a tag of its name and lux under it,
+above it or beside it, wherever nothing covers the tag. A mark with no such place has just its cross.
 
 It exits with 0 if every mark is lit, 1 if any is dim, 2 for a mistake in the input, and 3 if it
 couldn't write its output.
@@ -103,8 +104,9 @@ These are proved, for every run that doesn't panic. Each group ends with where i
   under a mark, reading the command line, and that every cue that was asked for is printed once.
 
 **Drawing** is only tested, except that a character is `+` or `#` exactly when the total that it's
-given is lit and at the level, and that the room reserved for two tags never overlaps. That leaves
-where the cells lie, the marks on a plan, that each tag keeps to its room, and a picture's colors,
+given is lit and at the level, and that the room reserved for a tag never overlaps another tag's, or
+anything that was set aside. That leaves where the cells lie, the marks on a plan, that every cross and
+the heading are set aside, which place a tag takes and that it keeps to it, and a picture's colors,
 stripes, labels and file, including that brightening moves no stripe.
 
 Other overflow, and indexes, are checked as it runs where the compiler couldn't rule them out. Tests

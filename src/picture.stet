@@ -49,19 +49,16 @@ pub fn draw(stage: Stage, beams: [Beam], cue: Cue, readings: [Reading], look: Lo
   layout = layout_of(stage, look.size)
   var canvas = draw_light(layout, beams, cue.level, look.brighten)
   draw_rulers(edit canvas, layout, stage)
-  draw_marks(edit canvas, layout, readings)
 
   scale = layout.scale
+  heading = report.heading(cue, readings)
+  (width, height) = label_size(heading, scale)
+  heading_patch = Patch { left: layout.width / 2 - width / 2, top: 8 * scale, width, height }
+  write_label(edit canvas, heading, heading_patch, scale)
+  draw_marks(edit canvas, layout, readings, heading_patch)
+
   caption = "Audience side. Meters. Stripes are below the level."
   brightened = if look.brighten == 0 { "" } else { " Stops: {look.brighten}" }
-  write_centered(
-    edit canvas,
-    report.heading(cue, readings),
-    layout.width / 2,
-    10 * scale,
-    scale,
-    ink,
-  )
   write_centered(
     edit canvas,
     caption + brightened,
@@ -75,6 +72,15 @@ pub fn draw(stage: Stage, beams: [Beam], cue: Cue, readings: [Reading], look: Lo
 
 fn write_centered(edit canvas: Canvas, text: Str, x: Int, top: Int, scale: Int, color: Color) {
   font.write(edit canvas, text, x - font.width_of(text) * scale / 2, top, scale, color)
+}
+
+// The width and height of a tag or the heading, with the border around its lettering.
+fn label_size(text: Str, scale: Int) -> (Int, Int) {
+  ((font.width_of(text) + 4) * scale, (font.height + 4) * scale)
+}
+
+fn write_label(edit canvas: Canvas, text: Str, patch: Patch, scale: Int) {
+  font.write(edit canvas, text, patch.left + 2 * scale, patch.top + 2 * scale, scale, ink)
 }
 
 // Numbers the front edge and the left side, as densely as there's room for.
@@ -103,42 +109,66 @@ fn Layout.pixel_at(self, point: Point) -> (Int, Int) {
   (@left + @grid.column_at(point.x), @top + @grid.row_at(point.y))
 }
 
-// Each mark is a cross with a tag. Dim marks have the first choice of room for their tags. The
-// crosses go over all the tags, and dim ones go over lit ones.
-fn draw_marks(edit canvas: Canvas, layout: Layout, readings: [Reading]) {
-  var room = Room()
-  for reading in readings.sorted_by(reading => not reading.is_dim) {
-    draw_tag(edit canvas, edit room, layout, reading)
-  }
-
+// Each mark is a cross with a tag. Dim marks have the first choice of room for their tags, and
+// their crosses go over lit ones.
+fn draw_marks(edit canvas: Canvas, layout: Layout, readings: [Reading], heading: Patch) {
   scale = layout.scale
+  var obstacles: List<Patch> = [heading]
   for reading in readings.sorted_by(reading => reading.is_dim) {
     (x, y) = layout.pixel_at(reading.mark.point)
     (outline, color) = if reading.is_dim { (ink, alarm) } else { (paper, ink) }
-    draw_cross(edit canvas, x, y, 11 * scale, 4 * scale, outline)
-    draw_cross(edit canvas, x, y, 9 * scale, 2 * scale, color)
+    for bar in bars_of_cross(x, y, 11 * scale, 4 * scale) {
+      fill(edit canvas, bar, outline)
+      obstacles.push(bar)
+    }
+
+    for bar in bars_of_cross(x, y, 9 * scale, 2 * scale) { fill(edit canvas, bar, color) }
+  }
+
+  var room = Room(obstacles)
+  for reading in readings.sorted_by(reading => not reading.is_dim) {
+    draw_tag(edit canvas, edit room, layout, reading)
   }
 }
 
-// A tag goes under its cross, or else over it, clear of the heading. With no room, it's left out.
+// A tag takes the first of its places that's clear. With none, it's left out.
 fn draw_tag(edit canvas: Canvas, edit room: Room, layout: Layout, reading: Reading) {
-  scale = layout.scale
-  (x, y) = layout.pixel_at(reading.mark.point)
   tag = "{reading.mark.name} {reading.total / 1000}{if reading.is_dim { " dim" } else { "" }}"
-  (width, height) = ((font.width_of(tag) + 4) * scale, (font.height + 4) * scale)
-  left = max(min(x - width / 2, layout.width - width), 0)
-  for top in [y + 7 * scale, y - 7 * scale - height] {
-    if top >= layout.top - height and room.reserve(Patch { left, top, width, height }) {
-      canvas.fill(left, top, width, height, if reading.is_dim { alarm } else { paper })
-      font.write(edit canvas, tag, left + 2 * scale, top + 2 * scale, scale, ink)
+  for patch in places_for(tag, reading.mark.point, layout) {
+    if room.reserve(patch) {
+      fill(edit canvas, patch, if reading.is_dim { alarm } else { paper })
+      write_label(edit canvas, tag, patch, layout.scale)
       return
     }
   }
 }
 
-fn draw_cross(edit canvas: Canvas, x: Int, y: Int, length: Int, thickness: Int, color: Color) {
-  canvas.fill(x - length / 2, y - thickness / 2, length, thickness, color)
-  canvas.fill(x - thickness / 2, y - length / 2, thickness, length, color)
+// Under the cross, above it, to its right and to its left. The first two are moved in from the
+// picture's side, and the others only count if they're wholly inside it.
+fn places_for(tag: Str, point: Point, layout: Layout) -> List<Patch> {
+  (x, y) = layout.pixel_at(point)
+  (width, height) = label_size(tag, layout.scale)
+  gap = 7 * layout.scale
+  centered = max(min(x - width / 2, layout.width - width), 0)
+  var places = [y + gap, y - gap - height].map(top => Patch { left: centered, top, width, height })
+  for left in [x + gap, x - gap - width] {
+    if 0 <= left <= layout.width - width {
+      places.push(Patch { left, top: y - height / 2, width, height })
+    }
+  }
+
+  places
+}
+
+fn bars_of_cross(x: Int, y: Int, length: Int, thickness: Int) -> [Patch; 2] {
+  [
+    Patch { left: x - length / 2, top: y - thickness / 2, width: length, height: thickness },
+    Patch { left: x - thickness / 2, top: y - length / 2, width: thickness, height: length },
+  ]
+}
+
+fn fill(edit canvas: Canvas, patch: Patch, color: Color) {
+  canvas.fill(patch.left, patch.top, patch.width, patch.height, color)
 }
 
 fn draw_light(layout: Layout, beams: [Beam], level: Level, brighten: Stops) -> Canvas {

@@ -198,6 +198,25 @@ test "a tag goes to the right of its cross in the middle of a queue" {
   expect canvas.shows("cy 1000", 574, 495, ink, paper, scale: 2)
 }
 
+test "marks on one spot have their tags under, above, right and left, and a fifth has none" {
+  readings = ["a", "b", "c", "d", "e"].map(name => reading_at(name, 0, 500, 0, true))
+  canvas = labeled(readings, 0)
+  expect canvas.shows("a 0 dim", 210, 89, ink, alarm)
+  expect canvas.shows("b 0 dim", 210, 64, ink, alarm)
+  expect canvas.shows("c 0 dim", 239, 77, ink, alarm)
+  expect canvas.shows("d 0 dim", 180, 77, ink, alarm)
+
+  // The heading ends above row 19.
+  below_heading = 3 * 19 * canvas.width
+  expect canvas.pixels[below_heading..] == labeled(readings[..4], 0).pixels[below_heading..]
+}
+
+// The tag's last pixel is (252, 97), and the other cross's bars start at (250, 98) and (253, 95).
+test "a tag stays where it is in the crook of another's cross" {
+  canvas = labeled([reading_at("a", 0, 500, 0, true), reading_at("b", 250, 300, 0, false)], 0)
+  expect canvas.shows("a 0 dim", 210, 89, ink, alarm)
+}
+
 test "a tag isn't moved up into the heading" {
   canvas = labeled([reading_at("ann", 0, 1000, 0, true), reading_at("bo", 0, 1000, 0, true)], 0)
   expect canvas.shows("Cue one: 2 of 2 marks below 200 lux", 126, 10, ink, paper)
