@@ -29,3 +29,11 @@ cmp lamps.plans/cue-all.png reversed.plans/cue-all.png
 expect_dim lamps show --out largest --size 8000 --brighten 10 > largest.report
 cmp lamps.report largest.report
 [ -s largest/cue-all.png ]
+
+# A crowd like this takes minutes if each tag is compared with every cross.
+awk 'BEGIN {
+  print "stage width=50 depth=50\ncue all level=1"
+  for (i = 0; i < 250000; i++) printf "mark m%d at=%.1f,%.1f\n", i, i % 500 / 10 - 25, int(i / 500) / 10
+}' > crowd
+expect_dim crowd --brief --out crowd.plans > crowd.report
+[ -s crowd.plans/cue-all.png ]
