@@ -223,6 +223,38 @@ test "bad input is refused before anything is printed" with scenarios {
   })
 }
 
+const bare_hall = "stage width=8 depth=4\nlamp top at=0,2,5.6 aim=0,2,0 beam=40 candela=16000\n"
+
+// Every file on the machine, but for these.
+fn files_besides(inputs: [Str]) -> List<Text> {
+  paths = scenarios.main_host().edit_disk(disk => disk.files.keys())
+  paths.filter(path => not inputs.has(path)).sorted()
+}
+
+test "a plot with no mark is refused, and nothing is printed or saved" with scenarios {
+  with_tool(() => {
+    write_file("hall", bare_hall)
+    write_file("show", "cue one level={each(200, 0)}\n  on top\n")
+    for options in ["--brief --out plans", "", "--cue one", "--cue other --out plans"] {
+      expect run_command("hall show {options}") == refused("the plot has no mark")
+    }
+
+    expect files_besides(["hall", "show"]) == []
+  })
+}
+
+test "a plot with no mark and another mistake is refused for that mistake" with scenarios {
+  with_tool(() => {
+    write_file("hall", bare_hall)
+    expect run_command("hall") == refused("the plot has no cue")
+    write_file("show", "cue one level=200\n  marks ann\n")
+    expect run_command("hall show") == refused("show:2: there's no mark named 'ann'")
+    write_file("show", "cue one level=200\n  on side\n")
+    expect run_command("hall show") == refused("show:2: there's no lamp named 'side'")
+    expect run_command("show") == refused("the plot has no stage")
+  })
+}
+
 test "a report that's lost isn't taken for a verdict" with scenarios {
   with_tool(() => {
     process = start_command("hall show")
