@@ -123,6 +123,9 @@ fn run(options: Options) -> Exit {
     }
   }
 
+  // No cue is reported on without checking somebody.
+  claim before report.heading(_, readings) { not readings.is_empty() }
+
   // Nothing is saved over any of the files on the command line.
   claim before io.save(saved, _, _) {
     every input in options.files { io.is_same_file(saved, input.path()) returned false }
