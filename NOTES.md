@@ -1,9 +1,7 @@
 # Notes
 
 ## Open questions
-- **Should a plot with no marks pass?** It does, with "0 of 0 marks" and exit code 0, so that a hall
-  can be drawn before the show is blocked. But forgetting the file of marks then looks like success
-  to a script. It could be refused instead.
+None.
 
 ## Rules that must always hold
 1. A total is the exact sum of what each lamp gives, in whole millilux, whatever order the lamps are
@@ -15,6 +13,7 @@
 5. A dim mark is listed with every lamp that reaches it, and with no other.
 6. Each cell of a plan shows the same light that a mark at its middle would get.
 7. No cross or tag covers any part of a tag in a picture.
+8. A run that reports on its cues has checked at least one mark in each.
 
 ## Other rules
 - Settled by the owner: lamps that are off are listed under a dim mark, since they say what to bring
@@ -42,6 +41,8 @@
   a million lux, and a million lamps.
 - These are refused too: an unknown setting, a mark that's off the stage, a lamp that's set twice in
   a cue, two lamps or two marks with one name, and cues whose names differ only in case.
+- A plot with no mark is refused, whatever the options and levels, even if `--cue` names no cue of
+  its. One with another mistake too is refused for that mistake.
 - A name is one word with no comma, slash or `=`. Pictures show it in capitals without accents, and
   with `?` for a character that their font lacks.
 - A line, and so a comment, ends at any of Unicode's line endings: LF, CR LF, CR, a vertical tab, a

@@ -19,6 +19,7 @@ couldn't write its output.
 ## A plot
 
 All the files are read as one plot, so the show can stay in one and each hall can have its own.
+A plot needs a stage, a cue and a mark, so a run that leaves out the file of marks is refused.
 
     stage width=8 depth=6 face=1.6
     mark juliet at=-1,3
@@ -93,6 +94,7 @@ These are proved, for every run that doesn't panic. Each group ends with where i
   given the brightening.
 - The lamps found for a mark are just those that cover it. Each comes with its own percent, its own
   light and its light at full, and their shares add up to the mark's total.
+- Every cue that's reported on has at least one mark checked.
 - The printed list has every one of the cue's marks. Just those that are flagged are called dim, and
   each of those has one line for each lamp that was found.
 - The heading, the list, the terminal plan and the picture are given the cue's own lamps, level and

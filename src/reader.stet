@@ -61,6 +61,8 @@ pub fn plot_of(statements: [Statement]) -> Plot {
       and result.cues.size == statements.count(statement => statement.keyword is :cue)
   }
 
+  claim if succeeds { not result.marks.is_empty() }
+
   // A cue with no `marks` line names none, and so checks them all.
   claim if succeeds { need_marks_lines(result.cues, statements, statements.size) }
 
@@ -126,7 +128,13 @@ pub fn plot_of(statements: [Statement]) -> Plot {
     lamps.push(Lamp(statement.only_name(), focus_of(statement, marks, mark_names)))
   }
 
-  Plot { stage, marks, lamps, cues: cues_of(statements, lamp_names, mark_names) }
+  // This comes last, since any other mistake says more.
+  cues = cues_of(statements, lamp_names, mark_names)
+  if marks.is_empty() {
+    fail Mistake { place: none, problem: "the plot has no mark" }
+  }
+
+  Plot { stage, marks, lamps, cues }
 }
 
 fn stage_of(statements: [Statement]) -> Stage {

@@ -34,19 +34,27 @@ with open("plot", "w") as file:
     file.write("""
 stage width=6 depth=6
 lamp a at=1,4,3.6 aim=1,4,0 beam=90 candela=1000 color=00ff00 left=0
+mark west at=-3,0
+mark east at=3,0
 cue one level=0
   on a
+  marks west
+cue other level=0
+  on a
+  marks east
 """)
 subprocess.run([os.environ["PROGRAM"], "plot", "--out", "plans", "--size", "600"], check=True)
-rows = read_png("plans/cue-one.png")
 
-# A cell is 10 mm and the margin is 30 pixels. The pool is the right half of a 2 m circle.
-assert (len(rows[0]), len(rows)) == (3 * 660, 660)
-for row in range(600):
-    for column in range(600):
-        x, y = -2995 + 10 * column - 1000, 5995 - 10 * row - 4000
-        red, green, blue = rows[30 + row][3 * (30 + column) : 3 * (31 + column)]
-        assert red == blue == 0 and (green > 0) == (x > 0 and x * x + y * y < 2000**2), (x, y)
+# A cell is 10 mm and the margin is 30 pixels. The pool is the right half of a 2 m circle. Each half
+# of the stage is read from the picture whose mark is in the other half.
+for cue, columns in [("one", range(300, 600)), ("other", range(300))]:
+    rows = read_png(f"plans/cue-{cue}.png")
+    assert (len(rows[0]), len(rows)) == (3 * 660, 660)
+    for row in range(600):
+        for column in columns:
+            x, y = -2995 + 10 * column - 1000, 5995 - 10 * row - 4000
+            red, green, blue = rows[30 + row][3 * (30 + column) : 3 * (31 + column)]
+            assert red == blue == 0 and (green > 0) == (x > 0 and x * x + y * y < 2000**2), (x, y)
 
 # Three pools side by side, each at the level in its own primary, and a dim mark in the dark.
 with open("colors", "w") as file:
