@@ -14,6 +14,8 @@ None.
 6. Each cell of a plan shows the same light that a mark at its middle would get.
 7. No cross or tag covers any part of a tag in a picture.
 8. A run that reports on its cues has checked at least one mark in each.
+9. With `--out`, a run that gives a verdict has saved a fresh picture of each cue that it reported,
+   and of no other.
 
 ## Other rules
 - Settled by the owner: lamps that are off are listed under a dim mark, since they say what to bring

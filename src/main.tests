@@ -277,6 +277,59 @@ test "brightening changes the pictures, and never the report" with scenarios {
   })
 }
 
+const three_cues = """
+  mark center at=0,2
+  cue full level=600
+    on top
+  cue half level=500
+    on top at=50
+  cue blackout level=10
+  """
+
+test "with --cue, that cue's picture is saved and no other" with scenarios {
+  expected = "Cue half: 0 of 1 mark below 500 lux\n  A  center    500.000 lux\n"
+  with_tool(() => {
+    write_file("hall", bare_hall)
+    write_file("show", three_cues)
+    expect run_command("hall show --brief --cue half --out plans")
+      == CommandResult { stdout: expected }
+    expect files_besides(["hall", "show"]) == ["plans/cue-half.png"]
+  })
+}
+
+test "a blackout gets its picture too, and lists the lamp that's off" with scenarios {
+  expected = """
+    Cue full: 0 of 1 mark below 600 lux
+      A  center   1000.000 lux
+
+    Cue half: 0 of 1 mark below 500 lux
+      A  center    500.000 lux
+
+    Cue blackout: 1 of 1 mark below 10 lux
+      A  center      0.000 lux  DIM, 10.000 lux short
+           top is off, and would give 1000.000 lux at full
+
+    """
+  center = Mark { name: "center", point: Point { x: 0, y: 2000, z: 1600 } }
+  unlit = picture.draw(
+    Stage { width: 8000, depth: 4000, face: 1600 },
+    [],
+    Cue { name: "blackout", level: 10_000 },
+    [meter.Reading { mark: center, total: 0, is_dim: true, reaches: [] }],
+    Look { size: 1200, brighten: 0 },
+  )
+
+  with_tool(() => {
+    write_file("hall", bare_hall)
+    write_file("show", three_cues)
+    expect run_command("hall show --brief --out plans")
+      == CommandResult { exit_code: 1, stdout: expected }
+    expect files_besides(["hall", "show"])
+      == ["plans/cue-blackout.png", "plans/cue-full.png", "plans/cue-half.png"]
+    expect read_file_bytes("plans/cue-blackout.png") == unlit.png()
+  })
+}
+
 test "a picture that can't be saved is reported, and never replaces an input" with scenarios {
   with_tool(() => {
     write_file("hall", hall.replace("width=12", "width=120"))

@@ -217,6 +217,24 @@ test "a tag stays where it is in the crook of another's cross" {
   expect canvas.shows("a 0 dim", 210, 89, ink, alarm)
 }
 
+// The cells are 7 mm, and the cross is at pixel (631, 345).
+test "a blackout is an unlit, striped stage with a dim mark" {
+  canvas = picture_of("""
+    stage width=8 depth=4
+    lamp top at=0,2,5.6 aim=0,2,0 beam=40 candela=16000
+    mark center at=0,2
+    cue blackout level=10
+    """)
+  expect canvas.color_at(631, 345) == alarm
+  expect canvas.shows("center 0 dim", 560, 363, ink, alarm, scale: 2)
+  for y in 0..572 {
+    for x in 0..1143 {
+      if 556 <= 60 + x < 706 and 334 <= 60 + y < 381 { continue }
+      expect canvas.color_at(60 + x, 60 + y) == if (x + y) % 24 < 2 { hatching } else { black }
+    }
+  }
+}
+
 test "a tag isn't moved up into the heading" {
   canvas = labeled([reading_at("ann", 0, 1000, 0, true), reading_at("bo", 0, 1000, 0, true)], 0)
   expect canvas.shows("Cue one: 2 of 2 marks below 200 lux", 126, 10, ink, paper)
