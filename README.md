@@ -101,9 +101,13 @@ These are proved, for every run that doesn't panic. Each group ends with where i
   readings.
 - A run that gets through its cues exits with 1 if any that was asked for has a mark below its
   level, and otherwise with 0. One that fails on the way exits with neither.
+- With `--out`, a run that exits with 0 or 1 has saved a newly drawn picture of every cue that was
+  asked for, at the size and exposure asked for. No file is written but the picture of a cue that
+  was reported, and no cue is reported unless it was asked for.
 - A picture is only saved after checking that its file is none of the inputs.
 - Only tested: the words and numbers within a line, the heading's count, the order of the lamps
-  under a mark, reading the command line, and that every cue that was asked for is printed once.
+  under a mark, reading the command line, that every cue that was asked for is printed once, and that
+  each cue's picture has a file name of its own.
 
 **Drawing** is only tested, except that a character is `+` or `#` exactly when the total that it's
 given is lit and at the level, and that the room reserved for a tag never overlaps another tag's, or

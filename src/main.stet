@@ -2,6 +2,7 @@
 import cli
 import io
 import system
+import ./canvas { Canvas }
 import ./meter
 import ./picture { Look }
 import ./plot { Cue, Plot, has_dim_mark }
@@ -56,8 +57,14 @@ fn chosen_cues(plot: Plot, names: [Text]) -> List<Cue> {
   plot.cues.filter(cue => names.is_empty() or names.has(cue.name))
 }
 
+fn picture_path(folder: Path, cue: Cue) -> Path { "{folder}/cue-{cue.name}.png" }
+
+spec fn is_saved(cue: Cue, folder: cli.File) -> Bool {
+  any io.save(path, _, _) returned _ { path == picture_path(folder.path(), cue) }
+}
+
 fn save_picture(folder: Path, cue: Cue, contents: [u8], inputs: [cli.File]) {
-  path: Path = "{folder}/cue-{cue.name}.png"
+  path = picture_path(folder, cue)
   io.make_folders(folder)
   for input in inputs {
     if io.is_same_file(path, input.path()) {
@@ -92,6 +99,16 @@ fn show_cue(plot: Plot, cue: Cue, gap: Str, options: Options) -> Bool {
       and shown_readings == measured
   }
 
+  // What's saved is that picture, at the size and exposure that were asked for.
+  claim before io.save(_, contents, _) {
+    any picture.draw(_, _, _, _, look) returned drawn {
+      look == Look { size: options.size, brighten: options.brighten }
+        and any Canvas.png(encoded) returned bytes { encoded == drawn and bytes == contents }
+    }
+  }
+
+  claim if succeeds and options.out is some(folder) { is_saved(cue, folder) }
+
   beams = plot.beams_in(cue)
   readings = meter.measure_all(beams, plot.marks_in(cue), cue.level)
   plan = if options.brief { "" } else { text_plan.draw(plot.stage, beams, cue.level, readings) }
@@ -110,6 +127,10 @@ fn show_cue(plot: Plot, cue: Cue, gap: Str, options: Options) -> Bool {
   readings.any(reading => reading.is_dim)
 }
 
+spec fn asked_for(plot: Plot, options: Options) -> [Cue] {
+  plot.cues.filter(cue => options.cue.is_empty() or options.cue.has(cue.name))
+}
+
 spec fn verdict_on(plot: Plot, cues: [Cue]) -> Exit {
   if any cue in cues { has_dim_mark(plot, cue) } { :some_dim } else { :all_lit }
 }
@@ -117,10 +138,7 @@ spec fn verdict_on(plot: Plot, cues: [Cue]) -> Exit {
 fn run(options: Options) -> Exit {
   // The verdict is on every cue that was asked for, and doesn't depend on how they're drawn.
   claim if succeeds {
-    any read_plot(_) returned plot {
-      asked = plot.cues.filter(cue => options.cue.is_empty() or options.cue.has(cue.name))
-      result == verdict_on(plot, asked)
-    }
+    any read_plot(_) returned plot { result == verdict_on(plot, asked_for(plot, options)) }
   }
 
   // No cue is reported on without checking somebody.
@@ -131,11 +149,35 @@ fn run(options: Options) -> Exit {
     every input in options.files { io.is_same_file(saved, input.path()) returned false }
   }
 
+  // With --out, a verdict comes with a picture of each cue that was asked for or reported.
+  claim if succeeds and options.out is some(folder) {
+    any read_plot(_) returned plot {
+      every cue in asked_for(plot, options) { is_saved(cue, folder) }
+    }
+  }
+
+  claim if succeeds and options.out is some(folder) {
+    after report.mark_list(cue, _) returned _ { is_saved(cue, folder) }
+  }
+
+  // Nothing is written but the picture of a cue that has been reported, and only with --out.
+  claim never uses files except [files.read, io.make_folders, io.save]
+  claim before io.save(path, _, _) {
+    options.out is some(folder)
+      and any report.mark_list(cue, _) returned _ { path == picture_path(folder.path(), cue) }
+  }
+
+  // No cue is reported unless it was asked for.
+  claim before report.mark_list(cue, _) { options.cue.is_empty() or options.cue.has(cue.name) }
+
   plot = read_plot(options.files)
   var exit = Exit.all_lit
   cues = chosen_cues(plot, options.cue)
   for i, cue in cues {
     invariant exit == verdict_on(plot, cues[..i])
+    invariant if options.out is some(folder) {
+      every done in cues[..i] { is_saved(done, folder) }
+    }
 
     if show_cue(plot, cue, if i > 0 { "\n" } else { "" }, options) { exit = :some_dim }
   }
