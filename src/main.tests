@@ -330,6 +330,48 @@ test "a blackout gets its picture too, and lists the lamp that's off" with scena
   })
 }
 
+data Call { is_asked_for: Bool, percent: light.Percent?, level: u8, names_its_mark: Bool }
+
+type Calls = List<Call> where 1 <= it.size <= 4
+
+test "whatever the cues and options, just those that are reported get a fresh picture" (
+  calls: Calls,
+  is_brief: Bool,
+  brighten: picture.Stops,
+) with scenarios {
+  var text = "{hall.replace("width=12", "width=120")}\nmark center at=0,1\nmark right at=3,1"
+  var command =
+    "show --out plans --size 200 --brighten {brighten}{if is_brief { " -b" } else { "" }}"
+  for i, call in calls {
+    text.add("\ncue q{i} level={call.level}")
+    if call.percent is some(percent) { text.add("\non top at={percent}") }
+    if call.names_its_mark { text.add("\nmarks center") }
+    if call.is_asked_for { command.add(" --cue q{i}") }
+  }
+
+  plot = reader.plot_of(statements_of("show", text))
+  paths = List.filled_by(calls.size, i => "plans/cue-q{i}.png")
+  with_tool(() => {
+    write_file("show", text)
+    for path in paths { write_file(path, "the last hall's") }
+    result = run_command(command)
+    expect result.exit_code <= 1 and files_besides(["hall", "show"]) == paths
+
+    for i, cue in plot.cues {
+      is_reported = headings(result).has("Cue q{i}")
+      expect is_reported == (calls[i].is_asked_for or not calls.any(call => call.is_asked_for))
+      if is_reported {
+        beams = plot.beams_in(cue)
+        readings = meter.measure_all(beams, plot.marks_in(cue), cue.level)
+        fresh = picture.draw(plot.stage, beams, cue, readings, Look { size: 200, brighten })
+        expect read_file_bytes(paths[i]) == fresh.png()
+      } else {
+        expect read_file(paths[i]) == "the last hall's"
+      }
+    }
+  })
+}
+
 test "a picture that can't be saved is reported, and never replaces an input" with scenarios {
   with_tool(() => {
     write_file("hall", hall.replace("width=12", "width=120"))
