@@ -4,6 +4,7 @@ import server/scenarios {
 }
 import ./light { Beam, Focus, Lamp }
 import ./plot { Mark, Stage }
+import ./samples
 import ./space { Point }
 
 // The lamps over the center are 4 m above the actors' faces, and 5 m from those who are 3 m out.
@@ -197,6 +198,33 @@ test "a mark on the seam between two lamps is dark, and one just beside it is li
   with_tool(() => {
     write_file("seam", seam)
     expect run_command("seam --brief") == CommandResult { exit_code: 1, stdout: expected }
+  })
+}
+
+test "actors who stand close together each get their own reading" with scenarios {
+  pair = """
+    Cue scene: 1 of 2 marks below 600 lux
+      A  nurse    957.578 lux
+      B  friar    251.148 lux  DIM, 348.852 lux short
+           key gives 251.148 lux at full
+
+    """
+  queue = """
+    Cue queue: 1 of 3 marks below 200 lux
+      A  ann   1000.000 lux
+      B  bo     177.778 lux  DIM, 22.222 lux short
+           fill gives 177.778 lux at full
+      C  cy    1000.000 lux
+
+    """
+  with_tool(() => {
+    for (text, stdout) in [(samples.pair, pair), (samples.queue, queue)] {
+      write_file("close", text)
+      expect run_command("close --brief --out plans") == CommandResult { exit_code: 1, stdout }
+    }
+
+    expect files_besides(["hall", "show", "close"])
+      == ["plans/cue-queue.png", "plans/cue-scene.png"]
   })
 }
 

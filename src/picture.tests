@@ -168,31 +168,14 @@ fn picture_of(text: Str) -> Canvas {
 
 // The crosses are at pixels (949, 449) and (1004, 473).
 test "a tag goes above its cross when another's cross is under it" {
-  canvas = picture_of("""
-    stage width=10 depth=6.5
-    mark nurse at=3,3
-    mark friar at=3.5,2.78
-    lamp key at=0,-3,6 aim=0,3,1.6 beam=56 soft=8 candela=70000
-    cue scene level=600
-      on key
-    """)
+  canvas = picture_of(samples.pair)
   expect canvas.shows("nurse 957", 896, 417, ink, paper, scale: 2)
   expect canvas.shows("friar 251 dim", 927, 491, ink, alarm, scale: 2)
 }
 
 // The crosses are in column 615, at rows 421, 449 and 477.
 test "a tag goes to the right of its cross in the middle of a queue" {
-  canvas = picture_of("""
-    stage width=10 depth=6.5
-    mark ann at=0,3.25
-    mark bo at=0,3
-    mark cy at=0,2.75
-    lamp down at=0,3.25,5.6 aim=ann beam=6 candela=16000
-    lamp up at=0,2.75,5.6 aim=cy beam=6 candela=16000
-    lamp fill at=0,3,4.6 aim=bo beam=4 candela=1600
-    cue queue level=200
-      on down up fill
-    """)
+  canvas = picture_of(samples.queue)
   expect canvas.shows("ann 1000", 568, 389, ink, paper, scale: 2)
   expect canvas.shows("bo 177 dim", 633, 442, ink, alarm, scale: 2)
   expect canvas.shows("cy 1000", 574, 495, ink, paper, scale: 2)

@@ -44,3 +44,25 @@ pub fn Sample.focus(self) -> Focus {
 pub fn Sample.beam(self) -> Beam {
   Beam { lamp: Lamp("sample", @focus()), percent: 100 - @dimmed_by }
 }
+
+// Plots whose actors stand so close that a cross is where another's tag would go.
+pub const pair = """
+  stage width=10 depth=6.5
+  mark nurse at=3,3
+  mark friar at=3.5,2.78
+  lamp key at=0,-3,6 aim=0,3,1.6 beam=56 soft=8 candela=70000
+  cue scene level=600
+    on key
+  """
+
+pub const queue = """
+  stage width=10 depth=6.5
+  mark ann at=0,3.25
+  mark bo at=0,3
+  mark cy at=0,2.75
+  lamp down at=0,3.25,5.6 aim=ann beam=6 candela=16000
+  lamp up at=0,2.75,5.6 aim=cy beam=6 candela=16000
+  lamp fill at=0,3,4.6 aim=bo beam=4 candela=1600
+  cue queue level=200
+    on down up fill
+  """
