@@ -109,15 +109,7 @@ fn Patch.tiles(self) -> List<(Int, Int)> {
       every c in first..end { tiles.has((c, r)) }
     }
 
-    for column in first..end {
-      invariant every r in top..row {
-        every c in first..end { tiles.has((c, r)) }
-      }
-
-      invariant every c in first..column { tiles.has((c, row)) }
-
-      tiles.push((column, row))
-    }
+    for column in first..end { tiles.push((column, row)) }
   }
 
   tiles
