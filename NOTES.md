@@ -43,8 +43,9 @@ None.
   a million lux, and a million lamps.
 - These are refused too: an unknown setting, a mark that's off the stage, a lamp that's set twice in
   a cue, two lamps or two marks with one name, and cues whose names differ only in case.
-- A plot with no mark is refused, whatever the options and levels, even if `--cue` names no cue of
-  its. One with another mistake too is refused for that mistake.
+- A plot with no mark is refused, whatever the options and levels, even an unknown `--cue`. If the
+  plot itself has another mistake, the message is about that one.
+- `--out` leaves the older pictures of cues that weren't reported as they are.
 - A name is one word with no comma, slash or `=`. Pictures show it in capitals without accents, and
   with `?` for a character that their font lacks.
 - A line, and so a comment, ends at any of Unicode's line endings: LF, CR LF, CR, a vertical tab, a
