@@ -16,6 +16,11 @@ None.
 8. A run that reports on its cues has checked at least one mark in each.
 9. With `--out`, a run that gives a verdict has saved a fresh picture of each cue that it reported,
    and of no other.
+10. Adding a relight's output to the plot gives exactly the totals that it stated, and leaves dim just
+    the marks that were out of reach.
+11. A relight only raises free lamps, and none that it raises could be 1% lower without a mark going
+    dim.
+12. The order of lamps and trims never changes an answer.
 
 ## Other rules
 - Settled by the owner: lamps that are off are listed under a dim mark, since they say what to bring
@@ -41,8 +46,8 @@ None.
   500 m, a stage's sides from 0.1 to 400 m, `face` up to 400 m, `beam` from 1° to 179°, `soft` up to
   half of `beam`, a shutter's cut within 90° and its turn within 180°, 10 million candela, a level of
   a million lux, and a million lamps.
-- These are refused too: an unknown setting, a mark that's off the stage, a lamp that's set twice in
-  a cue, two lamps or two marks with one name, and cues whose names differ only in case.
+- These are refused too: an unknown setting, a mark that's off the stage, a lamp that a cue's `on`
+  lines set twice, two lamps or two marks with one name, and cues whose names differ only in case.
 - A plot with no mark is refused, whatever the options and levels, even an unknown `--cue`. If the
   plot itself has another mistake, the message is about that one.
 - `--out` leaves the older pictures of cues that weren't reported as they are.
@@ -50,7 +55,15 @@ None.
   with `?` for a character that their font lacks.
 - A line, and so a comment, ends at any of Unicode's line endings: LF, CR LF, CR, a vertical tab, a
   form feed, U+0085, U+2028 or U+2029.
-- `on` and `marks` belong to the last cue above them in the same file. Other lines can be in any order.
+- `on`, `marks` and `hold` belong to the last cue above them in the same file. Other lines can be in
+  any order, and a `trim` among a cue's lines doesn't end that cue.
+- A `trim` has to spell its cue as the `cue` line does, in the same case. A mistake in a trim is
+  refused even if its cue wasn't asked for.
+- A relight raises a lamp that a trim turned on, and leaves alone one that a trim turned off.
+- Names are ordered by their UTF-8 bytes, in a report and a relight alike, so `Z` comes before `a`,
+  and `l10` before `l2`.
+- `--relight` with `--out` is refused before any file is read. `--size` and `--brighten` have to be in
+  range even with `--relight`.
 - A mark's letter on a terminal plan is its place in that cue's list. A picture's tag rounds down to
   whole lux.
 - Tags never overlap, and dim marks get theirs first. A terminal plan names those that it had no room
