@@ -413,3 +413,93 @@ test "a picture that can't be saved is reported, and never replaces an input" wi
     expect read_file("cue-dusk.png") == show
   })
 }
+
+// Each lamp is 4 m above one of the marks, which are 3 m apart.
+const tour_hall = """
+  stage width=8 depth=6
+  lamp wash at=0,3,5.6  aim=0,3,0  beam=90 candela=4000
+  lamp spot at=-3,3,5.6 aim=-3,3,0 beam=20 candela=3200
+  lamp side at=3,3,5.6  aim=3,3,0  beam=90 candela=2000
+  """
+
+const tour_marks = "mark ann at=-3,3\nmark bo  at=0,3\nmark cy  at=3,3"
+
+const tour_show = """
+  {tour_marks}
+  cue day level=150
+    on wash at=50
+    on spot at=20
+    on side
+  cue dusk level=100
+    on wash at=50
+    marks bo
+  """
+
+const tour_trims = """
+  trim day wash at=40
+  trim day wash at=30
+  trim day side at=0
+  trim day spot at=60
+  trim dusk side spot at=25
+  """
+
+fn on_tour(scene: fn()) {
+  scenarios.run(main, autostart: false, files: [("hall", tour_hall), ("show", tour_show)], scene)
+}
+
+test "a report shows each lamp at its highest trim" with scenarios {
+  expected = """
+    Cue day: 2 of 3 marks below 150 lux
+      A  ann    184.000 lux
+      B  bo     100.000 lux  DIM, 50.000 lux short
+           wash gives 100.000 lux at 40%, and would give 250.000 lux at full
+           side is off, and would give 80.000 lux at full
+      C  cy      64.000 lux  DIM, 86.000 lux short
+           wash gives 64.000 lux at 40%, and would give 160.000 lux at full
+           side is off, and would give 125.000 lux at full
+
+    Cue dusk: 0 of 1 mark below 100 lux
+      A  bo    145.000 lux
+
+    """
+  on_tour(() => {
+    write_file("trims", tour_trims)
+    expect run_command("trims hall show --brief")
+      == CommandResult { exit_code: 1, stdout: expected }
+  })
+}
+
+test "plans and pictures are just as if the cue had set its trims' percents" with scenarios {
+  edited = """
+    {tour_marks}
+    cue day level=150
+      on wash at=40
+      on spot at=60
+    cue dusk level=100
+      on wash at=50
+      on side spot at=25
+      marks bo
+    """
+  on_tour(() => {
+    write_file("trims", tour_trims)
+    write_file("edited", edited)
+    expect run_command("hall show trims --size 200 --out a")
+      == run_command("hall edited --size 200 --out b")
+    for name in ["cue-day.png", "cue-dusk.png"] {
+      expect read_file_bytes("a/{name}") is some(bytes) and read_file_bytes("b/{name}") == bytes
+    }
+  })
+}
+
+test "a trim of an unknown cue is refused, whichever cues were asked for" with scenarios {
+  on_tour(() => {
+    write_file("trims", "trim dawn wash at=80\n")
+    for files_and_options in ["hall show trims --brief", "hall show trims --cue dusk"] {
+      expect run_command(files_and_options) == refused("trims:1: there's no cue named 'dawn'")
+    }
+
+    // It says more than that the plot has no mark.
+    write_file("show", "cue day level=1")
+    expect run_command("hall show trims") == refused("trims:1: there's no cue named 'dawn'")
+  })
+}

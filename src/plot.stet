@@ -18,25 +18,37 @@ pub type Level = Int where 0 <= it <= 1_000_000_000
 pub data Cue {
   name: Text,
   level: Level,
-  percents: Map<Size, Percent> = Map(),
+  percents: Map<Size, Percent> = Map(),  // as the show sets them
+  trims: Map<Size, Percent> = Map(),     // as this hall sets them, in place of those
   marks: Set<Size> = Set(),
+}
+
+// A lamp that's neither trimmed nor named by the cue is off.
+pub fn Cue.percent_of(self, lamp: Size) -> Percent {
+  @trims.get(lamp) else @percents.get(lamp) else 0
 }
 
 pub data Plot { stage: Stage, marks: List<Mark>, lamps: List<Lamp>, cues: List<Cue> }
 
-// Every lamp as the cue sets it. One that it doesn't name is off.
+// Every lamp as the cue sets it, after its trims.
 pub fn Plot.beams_in(self, cue: Cue) -> List<Beam> {
   claim result.size == @lamps.size
   claim every i, beam in result {
     identical(beam.lamp, @lamps[i])
-      and if cue.percents.has(i) { beam.percent == cue.percents[i] } else { beam.percent == 0 }
+      and if cue.trims.has(i) {
+        beam.percent == cue.trims[i]
+      } else if cue.percents.has(i) {
+        beam.percent == cue.percents[i]
+      } else {
+        beam.percent == 0
+      }
   }
 
   claim every point: Point {
     result.sum(beam => beam.light_at(point)) == light_in(self, cue, point)
   }
 
-  List.filled_by(@lamps.size, i => Beam { lamp: @lamps[i], percent: cue.percents.get(i) else 0 })
+  List.filled_by(@lamps.size, i => Beam { lamp: @lamps[i], percent: cue.percent_of(i) })
 }
 
 // The marks that a cue names, or all of them if it names none.
@@ -53,7 +65,7 @@ pub fn Plot.marks_in(self, cue: Cue) -> List<Mark> {
 // The sum of what each of the plot's lamps gives at a point, in a cue.
 pub spec fn light_in(plot: Plot, cue: Cue, point: Point) -> Int {
   range_list(0, plot.lamps.size).sum(i => {
-    Beam { lamp: plot.lamps[i], percent: cue.percents.get(i) else 0 }.light_at(point)
+    Beam { lamp: plot.lamps[i], percent: cue.percent_of(i) }.light_at(point)
   })
 }
 

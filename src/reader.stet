@@ -5,7 +5,7 @@ part proofs/reader
 import codec
 import unicode
 import ./cone { Shutter, Side }
-import ./light { Color, Focus, Lamp }
+import ./light { Color, Focus, Lamp, Percent }
 import ./plot { Cue, Mark, Plot, Stage }
 import ./space { Coordinate, Point, max_coordinate }
 import ./statement { Keyword, Mistake, Number, Statement, shown }
@@ -128,8 +128,10 @@ pub fn plot_of(statements: [Statement]) -> Plot {
     lamps.push(Lamp(statement.only_name(), focus_of(statement, marks, mark_names)))
   }
 
+  var cues = cues_of(statements, lamp_names, mark_names)
+  add_trims(edit cues, statements, lamp_names)
+
   // This comes last, since any other mistake says more.
-  cues = cues_of(statements, lamp_names, mark_names)
   if marks.is_empty() {
     fail Mistake { place: none, problem: "the plot has no mark" }
   }
@@ -242,7 +244,7 @@ fn cues_of(statements: [Statement], lamp_names: Names, mark_names: Names) -> Lis
     invariant keep_lamps(cues, statements, at, lamp_names)
 
     match statement.keyword {
-      :stage | :mark | :lamp => {}
+      :stage | :mark | :lamp | :trim => {}
       :cue => {
         statement.allow(["level"])
 
@@ -310,5 +312,30 @@ fn turn_on(edit cue: Cue, statement: Statement, lamp_names: Names) {
     // If the later line won, the order of the lines would change the light.
     if cue.percents.has(lamp) { fail statement.mistake("this cue has already set '{name}'") }
     cue.percents[lamp] = percent
+  }
+}
+
+fn add_trims(edit cues: List<Cue>, statements: [Statement], lamp_names: Names) {
+  var cue_names = Names { kind: :cue }
+  for place, cue in cues { cue_names.places[cue.name] = place }
+
+  for statement in statements {
+    if statement.keyword is not :trim { continue }
+    if statement.names.size < 2 {
+      fail statement.mistake("'trim' needs a cue and at least one lamp")
+    }
+
+    add_trim(edit cues[cue_names.find(statement.names[0], statement)].trims, statement, lamp_names)
+  }
+}
+
+fn add_trim(edit trims: Map<Size, Percent>, statement: Statement, lamp_names: Names) {
+  statement.allow(["at"])
+  percent = statement.whole_number("at", 100)
+  for name in statement.names[1..] {
+    lamp = lamp_names.find(name, statement)
+
+    // The highest wins, so the order of the lines can't change the light.
+    trims[lamp] = max(percent, trims.get(lamp) else 0)
   }
 }

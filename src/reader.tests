@@ -64,6 +64,14 @@ test refusal {
   "cue three level=1\non key at=0\non key"  => "f:13: this cue has already set 'key'"
   "on nobody"                               => "there's no lamp named 'nobody'"
   "marks"                                   => "'marks' needs at least one name"
+  "trim at=5"                               => "'trim' needs a cue and at least one lamp"
+  "trim one at=5"                           => "'trim' needs a cue and at least one lamp"
+  "trim one key"                            => "'trim' needs at="
+  "trim one key at=5.5"                     => "at= needs a whole number from 0 to 100, not '5.5'"
+  "trim one key nobody at=5"                => "there's no lamp named 'nobody'"
+  "trim three key at=5"                     => "there's no cue named 'three'"
+  "trim ONE key at=5"                       => "there's no cue named 'ONE'"
+  "trim key fill at=5"                      => "there's no cue named 'key'"
 }
 
 test "a cue that's given twice is named as it was written" {
@@ -94,6 +102,7 @@ fn with_line(keyword: Str, line: Str) -> Text {
     "cue c level=1",
     "on l",
     "marks m",
+    "trim c l at=1",
   ]
 
   lines
@@ -113,6 +122,7 @@ table settings_of(keyword: Keyword) -> Str {
   :cue   => "level"
   :on    => "at"
   :marks => ""
+  :trim  => "at"
 }
 
 test "every kind of line refuses a setting that's misspelled, or that belongs to another kind" {
@@ -148,6 +158,7 @@ test "a number is accepted at both ends of its range, and refused just past them
     ("candela", "{lamp} beam=9 candela=?", 0, 10_000_000, 1),
     ("level", "cue c level=?", 0, 1_000_000, 0.001),
     ("at", "on l at=?", 0, 100, 1),
+    ("at", "trim c l at=?", 0, 100, 1),
   ]
 
   for (key, line, low, high, step) in ranges {
@@ -275,4 +286,35 @@ test "a plot needs a stage and a cue, and a cue doesn't run on into the next fil
     problem: "'on' has to follow a cue",
     ..,
   }
+}
+
+fn percents_in(found: Plot) -> List<List<light.Percent>> {
+  found.cues.map(cue => found.beams_in(cue).map(beam => beam.percent))
+}
+
+test "a trim raises, lowers, turns on or turns off its lamps, in its own cue alone" {
+  expect percents_in(read("{sample}\ntrim one key at=41")) == [[41, 0], [100, 100]]
+  expect percents_in(read("{sample}\ntrim one key at=39")) == [[39, 0], [100, 100]]
+  expect percents_in(read("{sample}\ntrim one fill fill at=7")) == [[40, 7], [100, 100]]
+  expect percents_in(read("{sample}\ntrim two fill key at=0")) == [[40, 0], [0, 0]]
+}
+
+data WrittenTrim { is_in_two: Bool, is_of_fill: Bool, percent: light.Percent, above_line: u8 }
+
+test "the highest trim wins, wherever each of them is" (trims: List<WrittenTrim>) {
+  var lines = sample.lines().map(line => Text(line))
+  var expected: List<List<light.Percent>> = [[40, 0], [100, 100]]
+
+  for trim in trims {
+    (cue, lamp) = (if trim.is_in_two { 1 } else { 0 }, if trim.is_of_fill { 1 } else { 0 })
+    line = "trim {["one", "two"][cue]} {["key", "fill"][lamp]} at={trim.percent}"
+    lines.insert(trim.above_line % (lines.size + 1), line)
+
+    rivals = trims.filter(
+      other => other.is_in_two == trim.is_in_two and other.is_of_fill == trim.is_of_fill
+    )
+    if rivals.all(other => other.percent <= trim.percent) { expected[cue][lamp] = trim.percent }
+  }
+
+  expect percents_in(read(lines.join("\n"))) == expected
 }
