@@ -447,7 +447,7 @@ fn on_tour(scene: fn()) {
   scenarios.run(main, autostart: false, files: [("hall", tour_hall), ("show", tour_show)], scene)
 }
 
-test "a report shows each lamp at its highest trim" with scenarios {
+test "a report shows each lamp at its highest trim, whether or not it's held" with scenarios {
   expected = """
     Cue day: 2 of 3 marks below 150 lux
       A  ann    184.000 lux
@@ -464,6 +464,7 @@ test "a report shows each lamp at its highest trim" with scenarios {
     """
   on_tour(() => {
     write_file("trims", tour_trims)
+    write_file("show", tour_show.replace("on side", each("on side", "on side\n  hold spot")))
     expect run_command("trims hall show --brief")
       == CommandResult { exit_code: 1, stdout: expected }
   })

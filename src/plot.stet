@@ -20,6 +20,7 @@ pub data Cue {
   level: Level,
   percents: Map<Size, Percent> = Map(),  // as the show sets them
   trims: Map<Size, Percent> = Map(),     // as this hall sets them, in place of those
+  holds: Set<Size> = Set(),              // the lamps that a relight leaves alone
   marks: Set<Size> = Set(),
 }
 

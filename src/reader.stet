@@ -267,6 +267,10 @@ fn cues_of(statements: [Statement], lamp_names: Names, mark_names: Names) -> Lis
         check_in_cue(statement, last_cue_file)
         add_marks(edit cues[cues.size - 1], statement, mark_names)
       }
+      :hold => {
+        check_in_cue(statement, last_cue_file)
+        add_holds(edit cues[cues.size - 1].holds, statement, lamp_names)
+      }
     }
   }
 
@@ -313,6 +317,11 @@ fn turn_on(edit cue: Cue, statement: Statement, lamp_names: Names) {
     if cue.percents.has(lamp) { fail statement.mistake("this cue has already set '{name}'") }
     cue.percents[lamp] = percent
   }
+}
+
+fn add_holds(edit holds: Set<Size>, statement: Statement, lamp_names: Names) {
+  statement.allow([])
+  for name in statement.names { holds.add(lamp_names.find(name, statement)) }
 }
 
 fn add_trims(edit cues: List<Cue>, statements: [Statement], lamp_names: Names) {

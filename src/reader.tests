@@ -64,6 +64,8 @@ test refusal {
   "cue three level=1\non key at=0\non key"  => "f:13: this cue has already set 'key'"
   "on nobody"                               => "there's no lamp named 'nobody'"
   "marks"                                   => "'marks' needs at least one name"
+  "hold"                                    => "'hold' needs at least one name"
+  "hold key nobody"                         => "there's no lamp named 'nobody'"
   "trim at=5"                               => "'trim' needs a cue and at least one lamp"
   "trim one at=5"                           => "'trim' needs a cue and at least one lamp"
   "trim one key"                            => "'trim' needs at="
@@ -102,6 +104,7 @@ fn with_line(keyword: Str, line: Str) -> Text {
     "cue c level=1",
     "on l",
     "marks m",
+    "hold l",
     "trim c l at=1",
   ]
 
@@ -122,6 +125,7 @@ table settings_of(keyword: Keyword) -> Str {
   :cue   => "level"
   :on    => "at"
   :marks => ""
+  :hold  => ""
   :trim  => "at"
 }
 
@@ -317,4 +321,18 @@ test "the highest trim wins, wherever each of them is" (trims: List<WrittenTrim>
   }
 
   expect percents_in(read(lines.join("\n"))) == expected
+}
+
+test "a hold belongs to the cue above it, even if it's repeated or its lamp is off" {
+  found =
+    read("{sample}\ncue x level=1\nhold fill fill\non key\ncue y level=1\nhold key\nhold fill key")
+  expect found.cues.map(cue => cue.holds.keys()) == [[], [], [1], [0, 1]]
+  expect percents_in(found) == [[40, 0], [100, 100], [100, 0], [0, 0]]
+}
+
+test "a hold needs a cue above it in its own file" {
+  expect read("hold key\n{sample}") fails Mistake { problem: "'hold' has to follow a cue", .. }
+  expect plot_of(
+    statements_of("f", sample) + statements_of("g", "trim one key at=1\nhold key")
+  ) fails Mistake { problem: "'hold' has to follow a cue", .. }
 }

@@ -16,7 +16,7 @@ pub Mistake is Shown {
 // Lengths, angles and levels are all written with up to three decimals.
 pub type Number = Decimal(3)
 
-pub type Keyword = stage | mark | lamp | cue | on | marks | trim
+pub type Keyword = stage | mark | lamp | cue | on | marks | hold | trim
 
 pub type Statement {
   pub readonly place: Place,

@@ -48,7 +48,7 @@ test "numbers are read exactly, and are never rounded" {
 
 test "a line that's malformed is refused" {
   expect problem_in(() => { _ = only("\nspot a") })
-    == "f:2: a line starts with one of stage, mark, lamp, cue, on, marks, trim, not with 'spot'"
+    == "f:2: a line starts with one of stage, mark, lamp, cue, on, marks, hold, trim, not with 'spot'"
   expect problem_in(() => { _ = only("on a at=1 at=2") }) == "f:1: at= is given twice"
   expect problem_in(() => {
     _ = only(each("cue ../x", `cue ..\x`, "on a,b", "mark a\u{1b}"))
