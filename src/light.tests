@@ -156,6 +156,18 @@ test "a shutter that's outside the beam changes nothing, wherever it is and howe
   }
 }
 
+// A relight relies on this.
+test "a higher dimmer never gives less light" (sample: Sample, candela: Candela, spot: Spot) {
+  lamp = Lamp("test", Focus { ..sample.focus(), candela })
+  for point in [
+    spot.point(),
+    sample.aim.point(),
+    at(lamp.cone.apex.x + 1, lamp.cone.apex.y, lamp.cone.apex.z),
+  ] {
+    expect List.filled_by(101, percent => Beam { lamp, percent }.light_at(point)).is_sorted()
+  }
+}
+
 test "a filter passes each primary by its own channel" {
   for value in 0..=255 {
     color = Color { red: u8(value), green: u8(255 - value), blue: u8(value / 2) }

@@ -1,8 +1,12 @@
 // Generated lamps for the tests. They hang on a coarse lattice and have whole angles, so that edges
 // often pass exactly through the points that are tested.
+import random
 import ./cone { Shutter, Side }
 import ./light { Beam, Color, Focus, Lamp, Percent }
+import ./plot { Plot }
+import ./reader
 import ./space { Point }
+import ./statement { Number, statements_of }
 
 pub type Step = Int where -6 <= it <= 6
 pub data Spot { x: Step, y: Step, z: Step }
@@ -66,3 +70,47 @@ pub const queue = """
   cue queue level=200
     on down up fill
   """
+
+// A small show for a relight. Its lamps and marks share a few positions, so lamps often tie, and
+// its weakest lamps give so little that rounding hides a step of the dimmer.
+pub data Tour { lamps: List<Text>, show: Text, trims: List<Text> }
+
+pub fn Tour.new(seed: u32) -> Tour {
+  var rng = random.new(u64(seed))
+  var names: List<Text> = ["a", "Z", "l10", "l2", "é", "b#"]
+  rng.shuffle(edit names)
+  names.truncate(2 + rng.below(5))
+
+  is_faint = rng.below(3) == 0
+  (height, candela, brightest) = if is_faint { (200, 1, 80) } else { (5, 2000, 500_000) }
+  lamps = names.map(name => {
+    x = 2 * rng.below(3) - 2
+    beam = ["beam=120", "beam=70", "beam=100 soft=40", "beam=20"][rng.below(4)]
+    "lamp {name} at={x},1,{height} aim={x},1,0 {beam} candela={candela * (1 + rng.below(2))}"
+  })
+
+  var show = "stage width=8 depth=1\n", trims = List<Text>()
+  var marks = List.filled_by(5, i => "m{i}")
+  for mark in marks { show.add("mark {mark} at={rng.below(7) - 3},1\n") }
+  for cue in ["one", "two", "three"] {
+    show.add("cue {cue} level={Number.units(rng.below(brightest))}\n")
+    rng.shuffle(edit marks)
+    if rng.below(2) == 0 { show.add("marks {marks[..1 + rng.below(5)].join(" ")}\n") }
+    for name in names {
+      if rng.below(6) > 0 {
+        show.add("on {name} at={[0, 1, 10, 30, 99, 100][rng.below(6)]}\n")
+      }
+
+      if rng.below(6) == 0 { show.add("hold {name}\n") }
+      while rng.below(4) == 0 {
+        trims.push("trim {cue} {name} at={[0, 5, 50][rng.below(3)]}")
+      }
+    }
+  }
+
+  Tour { lamps, show, trims }
+}
+
+pub fn Tour.text(self) -> Text { "{@lamps.join("\n")}\n{@show}{@trims.join("\n")}\n" }
+
+pub fn Tour.plot(self) -> Plot { reader.plot_of(statements_of("tour", @text())) }
