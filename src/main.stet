@@ -1,4 +1,4 @@
-// The command. It reads the plot, and reports on each cue.
+// The command. It reads the plot, and reports on each cue or relights it.
 import cli
 import io
 import system
@@ -7,6 +7,7 @@ import ./meter
 import ./picture { Look }
 import ./plot { Cue, Plot, has_dim_mark }
 import ./reader
+import ./relight { Relight }
 import ./report
 import ./statement { Mistake, Statement, statements_of }
 import ./text_plan
@@ -20,7 +21,8 @@ data Options {
   out: cli.File?,               // save each plan in this folder too, as cue-NAME.png
   size: picture.Pixels = 1200,  // pixels along the stage's longer side, at most
   brighten: picture.Stops = 0,  // brighten the pictures by this many stops
-}
+  relight: Bool,                // print the trims that would light the dim marks, and no report
+} where not relight or out is none, "--relight can't be used with --out"
 
 Options is cli.Cli {
   files as "FILE",
@@ -127,6 +129,13 @@ fn show_cue(plot: Plot, cue: Cue, gap: Str, options: Options) -> Bool {
   readings.any(reading => reading.is_dim)
 }
 
+// Prints the trims that would light these cues' dim marks.
+fn show_relights(plot: Plot, cues: [Cue]) -> Exit {
+  relights = cues.map(cue => Relight(plot, cue))
+  io.write_stdout(report.proposal(relights))
+  if relights.any(relight => relight.dim_after() > 0) { :some_dim } else { :all_lit }
+}
+
 spec fn asked_for(plot: Plot, options: Options) -> [Cue] {
   plot.cues.filter(cue => options.cue.is_empty() or options.cue.has(cue.name))
 }
@@ -137,7 +146,7 @@ spec fn verdict_on(plot: Plot, cues: [Cue]) -> Exit {
 
 fn run(options: Options) -> Exit {
   // The verdict is on every cue that was asked for, and doesn't depend on how they're drawn.
-  claim if succeeds {
+  claim if succeeds and not options.relight {
     any read_plot(_) returned plot { result == verdict_on(plot, asked_for(plot, options)) }
   }
 
@@ -171,8 +180,10 @@ fn run(options: Options) -> Exit {
   claim before report.mark_list(cue, _) { options.cue.is_empty() or options.cue.has(cue.name) }
 
   plot = read_plot(options.files)
-  var exit = Exit.all_lit
   cues = chosen_cues(plot, options.cue)
+  if options.relight { return show_relights(plot, cues) }
+
+  var exit = Exit.all_lit
   for i, cue in cues {
     invariant exit == verdict_on(plot, cues[..i])
     invariant if options.out is some(folder) {

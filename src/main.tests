@@ -504,3 +504,151 @@ test "a trim of an unknown cue is refused, whichever cues were asked for" with s
     expect run_command("hall show trims") == refused("trims:1: there's no cue named 'dawn'")
   })
 }
+
+test "a relight prints trims that light the show once they're added to it" with scenarios {
+  proposal = """
+    trim day spot at=35 # was 20
+    # day: ann goes from 120.000 lux to 150.000 lux
+    # dim marks: 1 before, 0 after
+
+    """
+  relit = """
+    Cue day: 0 of 3 marks below 150 lux
+      A  ann    150.000 lux
+      B  bo     205.000 lux
+      C  cy     205.000 lux
+
+    Cue dusk: 0 of 1 mark below 100 lux
+      A  bo    125.000 lux
+
+    """
+  on_tour(() => {
+    for options in ["", "--brief", "--size 200 --brighten 3", "-c dusk -c day -c day"] {
+      expect run_command("hall show --relight {options}") == CommandResult { stdout: proposal }
+    }
+
+    write_file("trims", proposal)
+    expect run_command("hall show trims --brief") == CommandResult { stdout: relit }
+    for arguments in ["hall show trims", "hall show --cue dusk"] {
+      expect run_command("{arguments} --relight")
+        == CommandResult { stdout: "# dim marks: 0 before, 0 after\n" }
+    }
+  })
+}
+
+test "a relight raises the strongest lamp first, and of two that tie, the first by name"
+    with scenarios {
+  tie = """
+    stage width=8 depth=6
+    mark bo at=0,3
+    lamp west at=-3,3,5.6 aim=bo beam=20 candela=2500
+    lamp east at=3,3,5.6  aim=bo beam=20 candela=2500
+    lamp top  at=0,3,5.6  aim=bo beam=20 candela=3200
+    cue solo level=270
+      on west east top at=10
+    cue blaze level=400
+      on west east top at=99
+    """
+  expected = """
+    trim solo east at=60 # was 10
+    trim solo top at=100 # was 10
+    # solo: bo goes from 40.000 lux to 270.000 lux
+    trim blaze east at=100 # was 99
+    trim blaze top at=100 # was 99
+    trim blaze west at=100 # was 99
+    # blaze: bo goes from 396.000 lux to 400.000 lux
+    # dim marks: 2 before, 0 after
+
+    """
+  on_tour(() => {
+    write_file("tie", tie)
+    expect run_command("tie --relight --brief") == CommandResult { stdout: expected }
+  })
+}
+
+test "a relight takes back the raises that later ones made needless" with scenarios {
+  back = """
+    {tour_marks}
+    cue duet level=200
+      on wash spot at=20
+      marks ann bo
+    cue pair level=100
+      on wash side at=10
+      marks cy bo
+    """
+  expected = """
+    trim duet spot at=36 # was 20
+    trim duet wash at=80 # was 20
+    # duet: ann goes from 72.000 lux to 200.000 lux
+    # duet: bo goes from 50.000 lux to 200.000 lux
+    trim pair wash at=55 # was 10
+    # pair: cy goes from 28.500 lux to 100.500 lux
+    # pair: bo goes from 33.000 lux to 145.500 lux
+    # dim marks: 4 before, 0 after
+
+    """
+  on_tour(() => {
+    write_file("back", back)
+    expect run_command("hall back --relight") == CommandResult { stdout: expected }
+  })
+}
+
+test "a relight leaves lamps that are held or off, and says what's out of reach" with scenarios {
+  night = """
+    {tour_marks}
+    cue day level=900
+      on wash
+    cue vigil level=150
+      on wash at=20
+      on spot at=10
+      hold wash
+      marks bo ann
+    cue night level=200
+      on wash at=30
+      on spot at=0
+      on side at=90
+      hold side
+      marks ann bo cy
+    """
+  expected = """
+    trim vigil spot at=59 # was 10
+    # vigil: bo stays dim at 50.000 lux, and can reach only 50.000 lux
+    # vigil: ann goes from 52.000 lux to 150.000 lux
+    trim night wash at=77 # was 30
+    # night: ann stays dim at 123.200 lux, and can reach only 160.000 lux
+    # night: bo goes from 83.000 lux to 200.500 lux
+    # night: cy stays dim at 135.700 lux, and can reach only 172.500 lux
+    # dim marks: 5 before, 3 after
+
+    """
+  on_tour(() => {
+    write_file("night", night)
+    write_file("trims", "trim night side at=10\n")
+    expect run_command("hall night trims --relight --cue night --cue vigil")
+      == CommandResult { exit_code: 1, stdout: expected }
+  })
+}
+
+test "--relight with --out is refused, and nothing is printed or saved" with scenarios {
+  on_tour(() => {
+    for arguments in ["hall show --relight --out plans", "missing -o plans --relight"] {
+      result = run_command(arguments)
+      expect result.exit_code == 2 and result.stdout == ""
+      expect result.stderr.contains("--relight can't be used with --out")
+    }
+
+    expect files_besides(["hall", "show"]) == []
+  })
+}
+
+test "a relight's bad input and lost output exit as a report's do" with scenarios {
+  on_tour(() => {
+    expect run_command("hall show --relight -c dawn") == refused("there's no cue named 'dawn'")
+    expect run_command("hall --relight") == refused("the plot has no cue")
+    expect run_command("hall show --relight --size 0").exit_code == 2
+
+    process = start_command("hall show --relight")
+    process.close_output()
+    expect process.wait_for_exit(1m) == 3
+  })
+}

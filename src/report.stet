@@ -1,7 +1,8 @@
-// Words a cue's readings for the terminal.
+// Words a cue's readings for the terminal, and a relight as lines of a plot.
 import unicode
 import ./meter { Reach, Reading }
 import ./plot { Cue }
+import ./relight { Outcome, Relight, Trim }
 import ./statement { Number, shown }
 
 pub fn heading(cue: Cue, readings: [Reading]) -> Text {
@@ -76,6 +77,37 @@ fn lamp_line(reach: Reach, width: Int) -> Text {
   }
 
   "       {unicode.pad_end(reach.lamp, width)} {share}\n"
+}
+
+// Every line is a trim or a comment, so the whole text can be added to the plot.
+pub fn proposal(relights: [Relight]) -> Text {
+  var text = ""
+  for relight in relights { text.add(relight_lines(relight)) }
+
+  before = relights.sum(relight => relight.outcomes.size)
+  after = relights.sum(relight => relight.dim_after())
+  text + "# dim marks: {before} before, {after} after\n"
+}
+
+fn relight_lines(relight: Relight) -> Text {
+  var text = ""
+  for trim in relight.trims { text.add(trim_line(relight.cue, trim)) }
+  for outcome in relight.outcomes { text.add(outcome_line(relight.cue, outcome)) }
+  text
+}
+
+fn trim_line(cue: Str, trim: Trim) -> Text {
+  "trim {cue} {trim.lamp} at={trim.percent} # was {trim.was}\n"
+}
+
+fn outcome_line(cue: Str, outcome: Outcome) -> Text {
+  change = if outcome.stays_dim {
+    "stays dim at {lux(outcome.after)}, and can reach only {lux(outcome.at_full)}"
+  } else {
+    "goes from {lux(outcome.before)} to {lux(outcome.after)}"
+  }
+
+  "# {cue}: {outcome.mark} {change}\n"
 }
 
 fn widest(names: [Text]) -> Int { names.map(name => unicode.display_width(name)).max() else 0 }
