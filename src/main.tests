@@ -1,4 +1,5 @@
 // These tests run the real main on a simulated machine.
+import random
 import server/scenarios {
   CommandResult, read_file, read_file_bytes, run_command, start_command, write_file,
 }
@@ -6,6 +7,7 @@ import ./light { Beam, Focus, Lamp }
 import ./plot { Mark, Stage }
 import ./samples
 import ./space { Point }
+import ./statement { Number }
 
 // The lamps over the center are 4 m above the actors' faces, and 5 m from those who are 3 m out.
 const lamps = [
@@ -650,5 +652,73 @@ test "a relight's bad input and lost output exit as a report's do" with scenario
     process = start_command("hall show --relight")
     process.close_output()
     expect process.wait_for_exit(1m) == 3
+  })
+}
+
+fn readings_in(plot: Plot, cue: Cue) -> List<meter.Reading> {
+  meter.measure_all(plot.beams_in(cue), plot.marks_in(cue), cue.level)
+}
+
+// What a relight should have printed, going by the plot before and after its output was added.
+fn differences(before: Plot, after: Plot) -> Text {
+  var text = "", dim_before = 0, dim_after = 0
+  for i, cue in before.cues {
+    (was, now) = (before.beams_in(cue), after.beams_in(after.cues[i]))
+    for lamp in List.filled_by(was.size, n => n).sorted_by(n => was[n].lamp.name[..]) {
+      if now[lamp].percent == was[lamp].percent { continue }
+      text.add("trim {cue.name} {was[lamp].lamp.name} at={now[lamp].percent}")
+      text.add(" # was {was[lamp].percent}\n")
+    }
+
+    held = cue.holds.map(lamp => before.lamps[lamp].name)
+    for n, reading in readings_in(before, cue) {
+      best = reading.reaches.sum(reach => {
+        if reach.percent == 0 or held.has(reach.lamp) { reach.light } else { reach.light_at_full }
+      })
+
+      relit = readings_in(after, after.cues[i])[n]
+      expect relit.is_dim == (best < cue.level)
+      if not reading.is_dim { continue }
+
+      dim_before += 1
+      (from, to) = (Number.units(reading.total), Number.units(relit.total))
+      text.add("# {cue.name}: {reading.mark.name} ")
+      if relit.is_dim {
+        dim_after += 1
+        text.add("stays dim at {to} lux, and can reach only {Number.units(best)} lux\n")
+      } else {
+        text.add("goes from {from} lux to {to} lux\n")
+      }
+    }
+  }
+
+  "{text}# dim marks: {dim_before} before, {dim_after} after\n"
+}
+
+test "adding any relight's output to its plot does just what it says" (seed: u32) with scenarios {
+  tour = samples.Tour(seed)
+  on_tour(() => {
+    write_file("tour", tour.text())
+    result = run_command("tour --relight")
+    relit = reader.plot_of(statements_of("relit", result.stdout + tour.text()))
+    expect result.stdout == differences(tour.plot(), relit)
+
+    write_file("trims", result.stdout)
+    expect run_command("tour trims --brief").exit_code == result.exit_code
+    expect not run_command("tour trims --relight").stdout.contains("trim ")
+  })
+}
+
+test "the order of lamps and trims changes no report and no relight" (seed: u32) with scenarios {
+  tour = samples.Tour(seed)
+  var rng = random.new(u64(seed)), lines = tour.lamps + tour.trims
+  rng.shuffle(edit lines)
+  on_tour(() => {
+    write_file("tour", tour.text())
+    write_file("shuffled", "{lines.join("\n")}\n{tour.show}")
+    for option in ["--brief", "--relight"] {
+      result = run_command("tour {option}")
+      expect result.exit_code <= 1 and run_command("shuffled {option}") == result
+    }
   })
 }

@@ -1,0 +1,35 @@
+#!/bin/sh
+# Relights a cue in which each of 1,000 lamps reaches each of 1,000 marks, and most lamps go from 1%
+# to full. That takes minutes if every total is worked out again at each step.
+set -eu
+
+awk 'BEGIN {
+  for (i = 0; i < 1000; i++)
+    printf "lamp l%d at=%d,%d,%d aim=0,16,0 beam=170 soft=20 candela=%d top=85\n",
+      i, i % 41 - 20, i % 37 - 2, 30 + i % 5, 500 + i % 90
+}' > lamps
+awk '{ lines[NR] = $0 } END { for (i = NR; i > 0; i--) print lines[i] }' lamps > reversed
+awk 'BEGIN {
+  print "stage width=32 depth=32"
+  for (i = 0; i < 1000; i++) printf "mark m%d at=%d,%d\n", i, i % 31 - 15, i / 32
+  print "cue all level=380"
+  for (i = 0; i < 1000; i++) printf "on l%d at=1\n", i
+}' > show
+
+expect_dim() {
+  code=0
+  timeout 30 "$PROGRAM" "$@" || code=$?
+  [ "$code" = 1 ]
+}
+
+for rig in lamps reversed; do expect_dim "$rig" show --relight > "$rig.trims"; done
+cmp lamps.trims reversed.trims
+[ "$(grep -c '^trim' lamps.trims)" -gt 900 ]
+out_of_reach=$(grep -c 'stays dim' lamps.trims)
+[ "$(tail -n 1 lamps.trims)" = "# dim marks: 1000 before, $out_of_reach after" ]
+
+# With the trims, each mark has the total that was stated, and is dim only if that was stated.
+expect_dim lamps show lamps.trims --brief > report
+awk '$4 == "goes" { print $3, $9, "" } $4 == "stays" { print $3, $7, "DIM," }' lamps.trims > stated
+awk '/^  [A-Z]/ { print $2, $3, $5 }' report > measured
+cmp stated measured
