@@ -1,5 +1,7 @@
 import ./light { Focus, Lamp }
+import ./reader
 import ./samples { Tour }
+import ./statement { statements_of }
 
 fn percents(beams: [Beam]) -> List<Percent> { beams.map(beam => beam.percent) }
 
@@ -41,13 +43,36 @@ fn plain_relit(start: [Beam], holds: Set<Size>, marks: [Mark], level: Level) -> 
   beams
 }
 
+// The order of lowering seldom matters in one tour, so each seed tries many.
 test "a relight matches the plain version" (seed: u32) {
-  tour = Tour(seed).plot()
-  for cue in tour.cues {
-    (beams, marks) = (tour.beams_in(cue), tour.marks_in(cue))
-    expect percents(relit(beams, cue.holds, marks, cue.level))
-      == percents(plain_relit(beams, cue.holds, marks, cue.level))
+  for n in 0..20 {
+    tour = Tour(seed *% 20 +% u32(n)).plot()
+    for cue in tour.cues {
+      (beams, marks) = (tour.beams_in(cue), tour.marks_in(cue))
+      expect percents(relit(beams, cue.holds, marks, cue.level))
+        == percents(plain_relit(beams, cue.holds, marks, cue.level))
+    }
   }
+}
+
+// For ann, b goes to full and a to 21%. Then c goes to 95% for bo, and gives ann 108.8 lux more.
+test "of two lamps that could come down, the first by name does" {
+  plot = reader.plot_of(
+    statements_of(
+      "f",
+      """
+        stage width=8 depth=6
+        mark ann at=-3,3
+        mark bo  at=0,3
+        lamp b at=-3,3,5.6 aim=ann beam=20 candela=2400
+        lamp a at=-3,3,5.6 aim=ann beam=20 candela=2080
+        lamp c at=0,3,5.6  aim=bo  beam=90 candela=3200
+        cue one level=190
+          on a b c at=10
+        """,
+    )
+  )
+  expect percents(relit(plot.beams_in(plot.cues[0]), Set(), plot.marks, 190_000)) == [37, 10, 95]
 }
 
 test "only free lamps are raised, and each is needed to light the marks that are in reach" (
