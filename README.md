@@ -60,6 +60,52 @@ A point exactly on a cone's edge or a shutter's cut is dark, which errs toward a
 even on the seam between two lamps that are cut to the same line, so a mark there is told that no
 lamp reaches it.
 
+## A new hall
+
+A hall can keep its own dimmer settings, so the show that travels needn't change.
+
+| Line | |
+|-|-|
+| `trim CUE LAMP... at=PERCENT` | Sets those lamps in that cue, in place of what the cue says. It can raise, lower, turn on or turn off, from anywhere in any file. Of several trims for one lamp in one cue, the highest wins |
+| `hold LAMP...` | Goes under a cue, as `on` does. A relight leaves those lamps alone in that cue, though a trim still sets them |
+
+1. Write the hall's stage and lamps in a file, and see which marks are dim.
+
+       tmp/pools examples/town-hall.plot examples/show.plot --brief
+
+2. Ask for a relight, and save what it prints.
+
+       tmp/pools examples/town-hall.plot examples/show.plot --relight > tmp/town-hall-trims.plot
+
+   That file now has:
+
+       trim market front-right at=96 # was 90
+       # market: door goes from 284.101 lux to 303.041 lux
+       # balcony: nurse stays dim at 17.044 lux, and can reach only 21.305 lux
+       # tomb: door stays dim at 0.000 lux, and can reach only 0.000 lux
+       # tomb: friar stays dim at 57.394 lux, and can reach only 57.394 lux
+       # dim marks: 4 before, 3 after
+
+3. Add it to the command line from then on.
+
+       tmp/pools examples/town-hall.plot examples/show.plot tmp/town-hall-trims.plot --out tmp/plans
+
+4. For a mark that stays dim, the report lists the lamps that reach it. Turn one on with a trim of
+   your own, or refocus one, and relight again.
+
+A relight prints only new trims. So if the hall's trims are on its command line, add to that file with
+`>>`, or save to another. With `>`, the shell would empty it before it's read. To bring a trimmed lamp
+down, edit or delete its higher trims.
+
+A relight only raises *free* lamps, which are above 0% and aren't held. A mark is *out of reach* if it
+would be dim with all of them at full, and nothing is raised for its sake. For each other dim mark, in
+the cue's order, it raises the free lamp that would give that mark the most at full, then the next,
+until the mark is lit. A tie goes to the first by name. Then it lowers each raised lamp, by name, as far
+as it can without a lit mark going dim, but never below where it started.
+
+It exits with 0 if no mark stays dim, and otherwise with 1. `--cue` chooses the cues, `--out` is
+refused, and `--brief`, `--size` and `--brighten` change nothing.
+
 ## What's proved, and what's tested
 
 These are proved, for every run that doesn't panic. Each group ends with where its proofs stop.
