@@ -44,6 +44,14 @@ spec fn is_on_at(statement: Statement, percent: Int) -> Bool {
     }
 }
 
+spec fn is_trim_at(statement: Statement, percent: Int) -> Bool {
+  statement.keyword is :trim and statement.setting("at") is some(text) and text.to_int() == percent
+}
+
+spec fn is_at_most(statement: Statement, percent: Int) -> Bool {
+  statement.setting("at") is some(text) and text.to_int() is some(written) and written <= percent
+}
+
 // Each cue that names any marks has a `marks` line before `end`.
 spec fn need_marks_lines(cues: [Cue], statements: [Statement], end: Int) -> Bool {
   0 <= end <= statements.size and every i, cue in cues {
@@ -99,6 +107,59 @@ pub fn plot_of(statements: [Statement]) -> Plot {
           statement.keyword is :on
             and cue_above(statements, at) == i
             and statement.names.has(lamp.name)
+        }
+      }
+    }
+  }
+
+  // A cue holds the lamps that its `hold` lines name, and no others.
+  claim if succeeds {
+    every at, statement in statements {
+      if statement.keyword is :hold {
+        result.cues.get(cue_above(statements, at)) is some(cue) and every name in statement.names {
+          any place in cue.holds { result.lamps.get(place) is some(lamp) and lamp.name == name }
+        }
+      }
+    }
+  }
+
+  claim if succeeds {
+    every i, cue in result.cues {
+      every place in cue.holds {
+        result.lamps.get(place) is some(lamp) and any at, statement in statements {
+          statement.keyword is :hold
+            and cue_above(statements, at) == i
+            and statement.names.has(lamp.name)
+        }
+      }
+    }
+  }
+
+  // The highest trim wins: a lamp is trimmed to at least what each line says, and to just what one
+  // of them says.
+  claim if succeeds {
+    every statement in statements {
+      if statement.keyword is :trim {
+        statement.names.size >= 2 and any cue in result.cues {
+          cue.name == statement.names[0] and every name in statement.names[1..] {
+            any place, percent in cue.trims {
+              result.lamps.get(place) is some(lamp)
+                and lamp.name == name
+                and is_at_most(statement, percent)
+            }
+          }
+        }
+      }
+    }
+  }
+
+  claim if succeeds {
+    every cue in result.cues {
+      every place, percent in cue.trims {
+        result.lamps.get(place) is some(lamp) and any statement in statements {
+          is_trim_at(statement, percent)
+            and statement.names.first() == cue.name
+            and statement.names[1..].has(lamp.name)
         }
       }
     }
@@ -235,6 +296,10 @@ fn cues_of(statements: [Statement], lamp_names: Names, mark_names: Names) -> Lis
   claim if succeeds { need_marks_lines(result, statements, statements.size) }
   claim if succeeds { keep_marks(result, statements, statements.size, mark_names) }
   claim if succeeds { keep_lamps(result, statements, statements.size, lamp_names) }
+  claim if succeeds { keep_holds(result, statements, statements.size, lamp_names) }
+  claim if succeeds {
+    every cue in result { cue.trims.is_empty() }
+  }
 
   var cues = List<Cue>(), names_by_key = Map<Text, Text>(), last_cue_file: Text? = none
   for at, statement in statements {
@@ -242,6 +307,8 @@ fn cues_of(statements: [Statement], lamp_names: Names, mark_names: Names) -> Lis
     invariant need_marks_lines(cues, statements, at)
     invariant keep_marks(cues, statements, at, mark_names)
     invariant keep_lamps(cues, statements, at, lamp_names)
+    invariant keep_holds(cues, statements, at, lamp_names)
+    invariant every cue in cues { cue.trims.is_empty() }
 
     match statement.keyword {
       :stage | :mark | :lamp | :trim => {}
@@ -292,7 +359,7 @@ fn check_in_cue(statement: Statement, last_cue_file: Text?) {
 fn add_marks(edit cue: Cue, statement: Statement, mark_names: Names) {
   claim if succeeds { has_marks(cue, statement.names, mark_names) }
   claim every place in old cue.marks { cue.marks.has(place) }
-  claim identical(cue.percents, old cue.percents)
+  claim identical(cue, Cue { ..old cue, marks: cue.marks })
 
   statement.allow([])
   for name in statement.names { cue.marks.add(mark_names.find(name, statement)) }
@@ -306,7 +373,7 @@ fn turn_on(edit cue: Cue, statement: Statement, lamp_names: Names) {
     (old cue.percents).has(place) or names_lamp(statement, place, lamp_names)
   }
 
-  claim identical(cue.marks, old cue.marks)
+  claim identical(cue, Cue { ..old cue, percents: cue.percents })
 
   statement.allow(["at"])
   percent = if statement.setting("at") is none { 100 } else { statement.whole_number("at", 100) }
@@ -320,15 +387,36 @@ fn turn_on(edit cue: Cue, statement: Statement, lamp_names: Names) {
 }
 
 fn add_holds(edit holds: Set<Size>, statement: Statement, lamp_names: Names) {
+  claim if succeeds { has_places(holds, statement.names, lamp_names) }
+  claim every place in old holds { holds.has(place) }
+  claim every place in holds {
+    (old holds).has(place) or is_named(place, statement.names, lamp_names)
+  }
+
   statement.allow([])
   for name in statement.names { holds.add(lamp_names.find(name, statement)) }
 }
 
 fn add_trims(edit cues: List<Cue>, statements: [Statement], lamp_names: Names) {
-  var cue_names = Names { kind: :cue }
-  for place, cue in cues { cue_names.places[cue.name] = place }
+  proved require every cue in cues { cue.trims.is_empty() }
+  claim differ_in_trims_alone(cues, old cues)
+  claim if succeeds { keep_trims(cues, statements, statements.size, lamp_names) }
+  claim if succeeds { need_trim_lines(cues, statements, lamp_names) }
 
-  for statement in statements {
+  var cue_names = Names { kind: :cue }
+  for place, cue in cues {
+    invariant every name, found in cue_names.places {
+      found < cues.size and cues[found].name == name
+    }
+
+    cue_names.places[cue.name] = place
+  }
+
+  for at, statement in statements {
+    invariant differ_in_trims_alone(cues, old cues)
+    invariant keep_trims(cues, statements, at, lamp_names)
+    invariant need_trim_lines(cues, statements, lamp_names)
+
     if statement.keyword is not :trim { continue }
     if statement.names.size < 2 {
       fail statement.mistake("'trim' needs a cue and at least one lamp")
@@ -339,6 +427,13 @@ fn add_trims(edit cues: List<Cue>, statements: [Statement], lamp_names: Names) {
 }
 
 fn add_trim(edit trims: Map<Size, Percent>, statement: Statement, lamp_names: Names) {
+  proved require statement.keyword is :trim, statement.names.size >= 2
+  claim if succeeds { has_trims(trims, statement, lamp_names) }
+  claim every place, percent in old trims { trims.get(place) is some(now) and now >= percent }
+  claim every place, percent in trims {
+    (old trims).get(place) == percent or gives_trim(statement, place, percent, lamp_names)
+  }
+
   statement.allow(["at"])
   percent = statement.whole_number("at", 100)
   for name in statement.names[1..] {
