@@ -3,11 +3,12 @@ import cli
 import io
 import system
 import ./canvas { Canvas }
+import ./dimmers { all_rise }
 import ./meter
 import ./picture { Look }
 import ./plot { Cue, Plot, has_dim_mark }
 import ./reader
-import ./relight { Relight }
+import ./relight { Relight, has_mark_out_of_reach }
 import ./report
 import ./statement { Mistake, Statement, statements_of }
 import ./text_plan
@@ -129,8 +130,19 @@ fn show_cue(plot: Plot, cue: Cue, gap: Str, options: Options) -> Bool {
   readings.any(reading => reading.is_dim)
 }
 
+spec fn is_relight_verdict(exit: Exit, plot: Plot, cues: [Cue]) -> Bool {
+  if every cue in cues { all_rise(plot.beams_in(cue)) } {
+    exit == if any cue in cues { has_mark_out_of_reach(plot, cue) } { :some_dim } else { :all_lit }
+  }
+}
+
 // Prints the trims that would light these cues' dim marks.
 fn show_relights(plot: Plot, cues: [Cue]) -> Exit {
+  claim if succeeds { is_relight_verdict(result, plot, cues) }
+  claim if succeeds {
+    io.printed() == report.proposal(cues.map(cue => Relight(plot, cue))).bytes
+  }
+
   relights = cues.map(cue => Relight(plot, cue))
   io.write_stdout(report.proposal(relights))
   if relights.any(relight => relight.dim_after() > 0) { :some_dim } else { :all_lit }
@@ -149,6 +161,17 @@ fn run(options: Options) -> Exit {
   claim if succeeds and not options.relight {
     any read_plot(_) returned plot { result == verdict_on(plot, asked_for(plot, options)) }
   }
+
+  // A relight prints its proposal for the cues that were asked for, and gives its own verdict.
+  claim if succeeds and options.relight {
+    any read_plot(_) returned plot {
+      cues = asked_for(plot, options)
+      is_relight_verdict(result, plot, cues)
+        and io.printed() == report.proposal(cues.map(cue => Relight(plot, cue))).bytes
+    }
+  }
+
+  claim if options.relight { io.save never called and io.make_folders never called }
 
   // No cue is reported on without checking somebody.
   claim before report.heading(_, readings) { not readings.is_empty() }

@@ -1,5 +1,5 @@
 // What a relight proposes for a cue, and what becomes of the marks that were dim.
-import ./dimmers
+import ./dimmers { all_rise, total_of }
 import ./light { Beam, Percent, total_at }
 import ./plot { Cue, Mark, Plot }
 
@@ -10,28 +10,93 @@ pub data Outcome { mark: Text, before: Int, after: Int, at_full: Int, stays_dim:
 
 pub data Relight { cue: Text, trims: List<Trim>, outcomes: List<Outcome> }
 
+pub spec fn has_mark_out_of_reach(plot: Plot, cue: Cue) -> Bool {
+  any mark in plot.marks_in(cue) {
+    total_of(dimmers.at_full(plot.beams_in(cue), cue.holds), mark.point) < cue.level
+  }
+}
+
 pub fn Relight.new(plot: Plot, cue: Cue) -> Relight {
+  spec before = plot.beams_in(cue)
+  spec after = dimmers.relit(before, cue.holds, plot.marks_in(cue), cue.level)
+  spec were_dim = plot.marks_in(cue).filter(mark => total_of(before, mark.point) < cue.level)
+  claim result.cue == cue.name and result.trims == trims_between(before, after)
+
+  // Each mark that was dim is listed, in the cue's order, with its totals under those very trims.
+  claim result.outcomes.size == were_dim.size
+  claim every i, mark in were_dim {
+    outcome = result.outcomes[i]
+    outcome.mark == mark.name
+      and outcome.before == total_of(before, mark.point)
+      and outcome.after == total_of(after, mark.point)
+      and outcome.at_full == total_of(dimmers.at_full(before, cue.holds), mark.point)
+      and outcome.stays_dim == (outcome.after < cue.level)
+  }
+
+  claim if all_rise(before) { (result.dim_after() > 0) == has_mark_out_of_reach(plot, cue) }
+
   (start, marks) = (plot.beams_in(cue), plot.marks_in(cue))
   relit = dimmers.relit(start, cue.holds, marks, cue.level)
   full = dimmers.at_full(start, cue.holds)
 
   dim = marks.filter(mark => total_at(start, mark.point) < cue.level)
   outcomes = dim.map(mark => {
-    after = total_at(relit, mark.point)
+    total = total_at(relit, mark.point)
     Outcome {
       mark: mark.name,
       before: total_at(start, mark.point),
-      after,
+      after: total,
       at_full: total_at(full, mark.point),
-      stays_dim: after < cue.level,
+      stays_dim: total < cue.level,
     }
   })
+
+  prove dim == were_dim
+  prove every i, mark in dim {
+    outcomes[i].stays_dim == (total_of(relit, mark.point) < cue.level)
+  }
+
+  prove outcomes.any(outcome => outcome.stays_dim)
+    == any mark in dim { total_of(relit, mark.point) < cue.level }
+  prove every mark in dim { marks.has(mark) }
+  prove if all_rise(start) {
+    every mark in marks {
+      (total_of(relit, mark.point) < cue.level) == (total_of(full, mark.point) < cue.level)
+    }
+  }
+
+  prove if all_rise(start) {
+    every mark in dim {
+      (total_of(relit, mark.point) < cue.level) == (total_of(full, mark.point) < cue.level)
+    }
+  }
+
+  prove if all_rise(start) {
+    outcomes.any(outcome => outcome.stays_dim)
+      == any mark in marks { total_of(full, mark.point) < cue.level }
+  }
 
   Relight { cue: cue.name, trims: trims_between(start, relit), outcomes }
 }
 
+spec fn is_trim_of(trim: Trim, start: Beam, relit: Beam) -> Bool {
+  trim.lamp == relit.lamp.name
+    and trim.was == start.percent
+    and trim.percent == relit.percent
+    and trim.percent > trim.was
+}
+
 // A trim for each lamp that ended higher, by name.
 fn trims_between(start: [Beam], relit: [Beam]) -> List<Trim> {
+  proved require start.size == relit.size
+  claim every trim in result {
+    any i, beam in relit { is_trim_of(trim, start[i], beam) }
+  }
+
+  claim every i, beam in relit {
+    beam.percent <= start[i].percent or any trim in result { is_trim_of(trim, start[i], beam) }
+  }
+
   var trims = List<Trim>()
   for i, beam in relit {
     if beam.percent > start[i].percent {

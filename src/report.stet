@@ -81,6 +81,8 @@ fn lamp_line(reach: Reach, width: Int) -> Text {
 
 // Every line is a trim or a comment, so the whole text can be added to the plot.
 pub fn proposal(relights: [Relight]) -> Text {
+  claim relights.flat_map(relight => relight_lines(relight).bytes).is_prefix_of(result.bytes)
+
   var text = ""
   for relight in relights { text.add(relight_lines(relight)) }
 
@@ -90,6 +92,11 @@ pub fn proposal(relights: [Relight]) -> Text {
 }
 
 fn relight_lines(relight: Relight) -> Text {
+  // No trim and no mark is left out.
+  claim result.bytes
+    == relight.trims.flat_map(trim => trim_line(relight.cue, trim).bytes)
+      + relight.outcomes.flat_map(outcome => outcome_line(relight.cue, outcome).bytes)
+
   var text = ""
   for trim in relight.trims { text.add(trim_line(relight.cue, trim)) }
   for outcome in relight.outcomes { text.add(outcome_line(relight.cue, outcome)) }
