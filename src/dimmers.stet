@@ -101,8 +101,8 @@ pub fn relit(beams: [Beam], holds: Set<Size>, marks: [Mark], level: Level) -> Li
   }
 
   take_back(edit raised, beams, free, in_reach, level)
-  prove raises_free_lamps(beams, raised, holds)
-  proof more_light(beams, raised)
+
+  // A mark that's out of reach is dim at these settings too.
   proof more_light(raised, full)
   raised
 }
@@ -136,10 +136,8 @@ fn light_up(edit beams: [Beam], lamps: [Size], point: Point, level: Level) {
   claim total_of(beams, point) >= level or all_at_full(beams, lamps)
 
   var total = total_at(beams, point)
-  for done, lamp in lamps {
+  for lamp in lamps {
     invariant total == total_of(beams, point) and is_below(old beams, beams)
-    invariant every i, beam in beams { lamps.has(i) or beam.percent == (old beams)[i].percent }
-    invariant total >= level or all_at_full(beams, lamps[..done])
 
     if total >= level { return }
     others = total - beams[lamp].light_at(point)
@@ -172,7 +170,6 @@ fn take_back(edit beams: [Beam], start: [Beam], lamps: [Size], points: [Point], 
   var totals = points.map(point => total_at(beams, point))
   for done, lamp in lamps {
     invariant is_below(start, beams)
-    invariant every i, beam in beams { lamps.has(i) or beam.percent == (old beams)[i].percent }
     invariant totals.size == points.size
       and every i, point in points { totals[i] == total_of(beams, point) }
     invariant if is_sound {
@@ -183,7 +180,6 @@ fn take_back(edit beams: [Beam], start: [Beam], lamps: [Size], points: [Point], 
     if beams[lamp].percent > start[lamp].percent {
       lower(edit beams[lamp], start[lamp].percent, points, edit totals, level)
       prove every i, point in points { totals[i] == total_of(beams, point) }
-      prove if is_sound { is_below(beams, before) and all_rise(beams) }
       proof more_light(beams, before)
     }
   }
@@ -210,7 +206,6 @@ fn lower(edit beam: Beam, start: Percent, points: [Point], edit totals: [Int], l
   others = List.filled_by(points.size, i => totals[i] - beam.light_at(points[i]))
   beam.percent = start
   for i, point in points {
-    invariant identical(beam.lamp, was.lamp) and beam.percent >= start
     invariant if is_sound {
       beam.percent <= was.percent and every j in 0..i {
         others[j] + light_of(was.lamp, beam.percent, points[j]) >= level

@@ -413,7 +413,6 @@ fn add_trims(edit cues: List<Cue>, statements: [Statement], lamp_names: Names) {
   }
 
   for at, statement in statements {
-    invariant differ_in_trims_alone(cues, old cues)
     invariant keep_trims(cues, statements, at, lamp_names)
     invariant need_trim_lines(cues, statements, lamp_names)
 

@@ -52,24 +52,8 @@ pub fn Relight.new(plot: Plot, cue: Cue) -> Relight {
   })
 
   prove dim == were_dim
-  prove every i, mark in dim {
-    outcomes[i].stays_dim == (total_of(relit, mark.point) < cue.level)
-  }
-
   prove outcomes.any(outcome => outcome.stays_dim)
     == any mark in dim { total_of(relit, mark.point) < cue.level }
-  prove every mark in dim { marks.has(mark) }
-  prove if all_rise(start) {
-    every mark in marks {
-      (total_of(relit, mark.point) < cue.level) == (total_of(full, mark.point) < cue.level)
-    }
-  }
-
-  prove if all_rise(start) {
-    every mark in dim {
-      (total_of(relit, mark.point) < cue.level) == (total_of(full, mark.point) < cue.level)
-    }
-  }
 
   prove if all_rise(start) {
     outcomes.any(outcome => outcome.stays_dim)

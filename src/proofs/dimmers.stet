@@ -53,6 +53,5 @@ proof fn more_light_at(low: [Beam], high: [Beam], point: Point) {
     more_light_at(low[..last], high[..last], point)
     prove light_of(low[last].lamp, low[last].percent, point)
       <= light_of(low[last].lamp, high[last].percent, point)
-    prove low[last].light_at(point) <= high[last].light_at(point)
   }
 }
