@@ -115,9 +115,12 @@ These are proved, for every run that doesn't panic. Each group ends with where i
 - A plot that's accepted has a mark, a lamp or a cue for each such line.
 - Every mark on a `marks` line is checked in the cue above it, and a cue with no such line checks
   them all.
-- Every lamp on an `on` line is set to that line's percent, and the cue's other lamps are off.
+- A lamp that's trimmed in a cue is set to the highest of its trims. Any other lamp on an `on` line is
+  set to that line's percent, and the cue's other lamps are off.
+- A cue holds just the lamps on its `hold` lines.
 - Only tested: reading the files and splitting them into words, reading positions, angles, candela,
-  colors and levels, and which plots are accepted or refused.
+  colors and levels, and which plots are accepted or refused, including that no two lamps or cues share
+  a name.
 
 **Light.** A lamp's angles are turned into integers once. These hold for every lamp in that form.
 
@@ -145,8 +148,8 @@ These are proved, for every run that doesn't panic. Each group ends with where i
   each of those has one line for each lamp that was found.
 - The heading, the list, the terminal plan and the picture are given the cue's own lamps, level and
   readings.
-- A run that gets through its cues exits with 1 if any that was asked for has a mark below its
-  level, and otherwise with 0. One that fails on the way exits with neither.
+- Without `--relight`, a run that gets through its cues exits with 1 if any that was asked for has a
+  mark below its level, and otherwise with 0. Any run that fails on the way exits with neither.
 - With `--out`, a run that exits with 0 or 1 has saved a newly drawn picture of every cue that was
   asked for, at the size and exposure asked for. No file is written but the picture of a cue that
   was reported, and no cue is reported unless it was asked for.
@@ -154,6 +157,21 @@ These are proved, for every run that doesn't panic. Each group ends with where i
 - Only tested: the words and numbers within a line, the heading's count, the order of the lamps
   under a mark, reading the command line, that every cue that was asked for is printed once, and that
   each cue's picture has a file name of its own.
+
+**A relight**
+
+- It lowers no lamp below where it started, raises none that's off or held, and writes no file.
+- For each cue that was asked for, it prints a trim for each lamp that ended higher, and for no other.
+  Then it prints a line for each mark that was dim, made from that mark's exact totals before, at the
+  new percents, and with every free lamp at full.
+- These three are proved provided that a higher dimmer never gives less light. That's floating point,
+  and is only tested.
+  - Just the marks that are out of reach stay dim, and no mark loses any light.
+  - No lamp that it raises could be 1% lower without a lit mark going dim.
+  - It exits with 1 if any mark is out of reach, and otherwise with 0.
+- Only tested: which lamps it chooses, against a plain version that moves 1% at a time; that the order
+  of lamps and trims doesn't change its answer; the words and numbers within a line, the order of the
+  trims and the last line's counts; and that its output reads back as a plot with the totals it stated.
 
 **Drawing** is only tested, except that a character is `+` or `#` exactly when the total that it's
 given is lit and at the level, and that the room reserved for a tag never overlaps another tag's, or
@@ -165,4 +183,4 @@ Other overflow, and indexes, are checked as it runs where the compiler couldn't 
 try the corners of the largest hall, and a million of the strongest lamps.
 
 On four cores, 1,000 lamps and 1,000 marks take 0.25 s with a picture of the usual size, and 7 s and
-260 MB with the largest.
+260 MB with the largest. Relighting them takes 0.2 s, even if every lamp reaches every mark.
