@@ -21,6 +21,8 @@ None.
 11. A relight only raises free lamps, and none that it raises could be 1% lower without a mark going
     dim.
 12. The order of lamps and trims never changes an answer.
+13. No lamp gives a mark or a cell more light than it does at its max, whatever a cue or a trim says.
+14. A plot with no max below 100 gets the same answers as it would if lamps had no max.
 
 ## Other rules
 - Settled by the owner: lamps that are off are listed under a dim mark, since they say what to bring
@@ -60,6 +62,9 @@ None.
 - A `trim` has to spell its cue as the `cue` line does, in the same case. A mistake in a trim is
   refused even if its cue wasn't asked for.
 - A relight raises a lamp that a trim turned on, and leaves alone one that a trim turned off.
+- To a relight, a lamp's max stands in for full, as rules 10 and 13 need. It raises no lamp past its
+  max, and goes by the light at each max to say what's out of reach and which lamp is strongest. It
+  prints no trim to bring down a lamp that's set above its max.
 - Names are ordered by their UTF-8 bytes, in a report and a relight alike, so `Z` comes before `a`,
   and `l10` before `l2`.
 - `--relight` with `--out` is refused before any file is read. `--size` and `--brighten` have to be in
