@@ -51,10 +51,14 @@ stage's front edge, and Z up from the floor. `face` is 1.6 unless you set it. A 
 | `candela=N` | Its intensity at full, in white |
 | `soft=DEGREES` | Optional. The light fades smoothly over this angle, inside the nearest edge of the cone or a shutter |
 | `color=RRGGBB` | Optional. A filter, which passes light by its luminance, so pure blue passes 7% |
+| `max=PERCENT` | Optional. The highest that it can run, a whole number from 0 to 100. It's 100 if left out |
 | `top=`, `bottom=`, `left=`, `right=` | Optional shutters, as seen from behind the lamp. `top=8` cuts 8° above the axis, `top=-2` goes 2° past it, and `top=8,15` also turns the blade 15° clockwise |
 
 A lamp gives candela × dimmer × filter × fade ÷ distance² lux, rounded once to a millilux. A mark counts
 light from every direction, backlight included, so one that's lit only from behind can pass.
+
+Where a cue or a trim sets a lamp above its max, it runs at its max, even if it's held, and there's no
+warning. A lower percent isn't scaled, so 40% is still 40%. With `max=0` it's off in every cue.
 
 A point exactly on a cone's edge or a shutter's cut is dark, which errs toward a warning. That holds
 even on the seam between two lamps that are cut to the same line, so a mark there is told that no

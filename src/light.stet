@@ -27,6 +27,7 @@ pub data Focus {
   shutters: List<Shutter> = [],
   candela: Candela,
   color: Color = Color { red: 255, green: 255, blue: 255 },
+  max: Percent = 100,  // the highest that it can run in this hall
 } where shutters.size <= 4, 0.0 <= soft <= angle / 2.0
 
 // The part of a white lamp's light that its color lets through, as a meter sees it and in each
@@ -43,6 +44,7 @@ pub type Lamp {
   pub readonly name: Text,
   pub readonly cone: Cone,
   pub readonly filter: Filter,
+  pub readonly max: Percent,
   candela: Candela,
   fade: Fade,
   directions: [Vector; 5],  // the axis, and then each shutter's normal, of unit length
@@ -54,7 +56,8 @@ pub fn Lamp.new(name: Str, focus: Focus) -> Lamp {
 
   cone = Cone(focus.position, focus.aim, focus.angle, focus.shutters)
   (fade, directions) = (fade_of(focus), directions_of(cone))
-  Lamp { name, cone, filter: filter_of(focus.color), candela: focus.candela, fade, directions }
+  filter = filter_of(focus.color)
+  Lamp { name, cone, filter, max: focus.max, candela: focus.candela, fade, directions }
 }
 
 fn filter_of(color: Color) -> Filter {
@@ -109,6 +112,11 @@ fn directions_of(cone: Cone) -> [Vector; 5] {
 
 // A lamp with its dimmer set.
 pub data Beam { lamp: Lamp, percent: Percent }
+
+// A lamp that's set above its max runs at its max.
+pub fn Lamp.set_to(self, percent: Percent) -> Beam {
+  Beam { lamp: self, percent: min(percent, @max) }
+}
 
 // A beam's light along a line that runs across the stage, with all that doesn't depend on x worked
 // out ahead.

@@ -722,3 +722,82 @@ test "the order of lamps and trims changes no report and no relight" (seed: u32)
     }
   })
 }
+
+// At full, this lamp would give the mark 250 lux.
+const key_hall = """
+  stage width=8 depth=6
+  mark a at=0,3
+  lamp key at=0,3,5.6 aim=0,3,0 beam=100 candela=4000 max=80
+  """
+
+test "a lamp runs no higher than its max, whether it's trimmed or held" with scenarios {
+  cues = """
+    cue up level=100
+      on key at=20
+    cue down level=100
+      on key
+    cue held level=100
+      on key
+      hold key
+    """
+  expected = """
+    Cue up: 0 of 1 mark below 100 lux
+      A  a    200.000 lux
+
+    Cue down: 0 of 1 mark below 100 lux
+      A  a    150.000 lux
+
+    Cue held: 0 of 1 mark below 100 lux
+      A  a    200.000 lux
+
+    """
+  with_tool(() => {
+    write_file("trims", "trim up key at=95\ntrim up key at=70\ntrim down key at=60\n")
+    write_file("plot", "{key_hall}\n{cues}")
+    expect run_command("trims plot --brief") == CommandResult { stdout: expected }
+  })
+}
+
+test "a max that isn't a whole percent is refused" with scenarios {
+  written = each("101", "79.5")
+  with_tool(() => {
+    write_file("hall", key_hall.replace("max=80", "max={written}"))
+    write_file("show", "cue day level=100\non key at=50\n")
+    expect run_command("hall show --brief")
+      == refused("hall:3: max= needs a whole number from 0 to 100, not '{written}'")
+  })
+}
+
+// What's left of a report without the lamps under its dim marks.
+fn without_lamp_lines(result: CommandResult) -> CommandResult {
+  kept = result.stdout.lines().filter(line => not line.starts_with("       "))
+  CommandResult { ..result, stdout: kept.join("\n") }
+}
+
+test "totals, plans, pictures and exit codes are just as if the cue had set the max"
+    with scenarios {
+  limited = tour_hall
+    .replace("candela=4000", "candela=4000 max=45")
+    .replace("candela=3200", "candela=3200 max=55")
+    .replace("candela=2000", "candela=2000 max=0")
+  edited = """
+    {tour_marks}
+    cue day level=150
+      on wash at=40
+      on spot at=55
+    cue dusk level=100
+      on wash at=45
+      on spot at=25
+      marks bo
+    """
+  on_tour(() => {
+    write_file("limited", limited)
+    write_file("trims", tour_trims)
+    write_file("edited", edited)
+    expect without_lamp_lines(run_command("limited show trims --size 200 --out a"))
+      == without_lamp_lines(run_command("hall edited --size 200 --out b"))
+    for name in ["cue-day.png", "cue-dusk.png"] {
+      expect read_file_bytes("a/{name}") is some(bytes) and read_file_bytes("b/{name}") == bytes
+    }
+  })
+}

@@ -31,15 +31,15 @@ pub fn Cue.percent_of(self, lamp: Size) -> Percent {
 
 pub data Plot { stage: Stage, marks: List<Mark>, lamps: List<Lamp>, cues: List<Cue> }
 
-// Every lamp as the cue sets it, after its trims.
+// Every lamp as it runs in the cue, after its trims and its max.
 pub fn Plot.beams_in(self, cue: Cue) -> List<Beam> {
   claim result.size == @lamps.size
   claim every i, beam in result {
     identical(beam.lamp, @lamps[i])
       and if cue.trims.has(i) {
-        beam.percent == cue.trims[i]
+        beam.percent == min(cue.trims[i], @lamps[i].max)
       } else if cue.percents.has(i) {
-        beam.percent == cue.percents[i]
+        beam.percent == min(cue.percents[i], @lamps[i].max)
       } else {
         beam.percent == 0
       }
@@ -49,7 +49,7 @@ pub fn Plot.beams_in(self, cue: Cue) -> List<Beam> {
     result.sum(beam => beam.light_at(point)) == light_in(self, cue, point)
   }
 
-  List.filled_by(@lamps.size, i => Beam { lamp: @lamps[i], percent: cue.percent_of(i) })
+  List.filled_by(@lamps.size, i => @lamps[i].set_to(cue.percent_of(i)))
 }
 
 // The marks that a cue names, or all of them if it names none.
@@ -66,7 +66,7 @@ pub fn Plot.marks_in(self, cue: Cue) -> List<Mark> {
 // The sum of what each of the plot's lamps gives at a point, in a cue.
 pub spec fn light_in(plot: Plot, cue: Cue, point: Point) -> Int {
   range_list(0, plot.lamps.size).sum(i => {
-    Beam { lamp: plot.lamps[i], percent: cue.percent_of(i) }.light_at(point)
+    Beam { lamp: plot.lamps[i], percent: min(cue.percent_of(i), plot.lamps[i].max) }.light_at(point)
   })
 }
 

@@ -241,7 +241,7 @@ fn point_of(statement: Statement, key: Str) -> Point {
 
 fn focus_of(statement: Statement, marks: [Mark], mark_names: Names) -> Focus {
   statement.allow([
-    "at", "aim", "beam", "soft", "candela", "color", "top", "right", "bottom", "left",
+    "at", "aim", "beam", "soft", "candela", "color", "max", "top", "right", "bottom", "left",
   ])
   position = point_of(statement, "at")
   target = statement.required("aim")
@@ -267,6 +267,7 @@ fn focus_of(statement: Statement, marks: [Mark], mark_names: Names) -> Focus {
     shutters: Side.all.filter_map(side => shutter_of(statement, side)),
     candela: statement.whole_number("candela", 10_000_000),
     color: color_of(statement),
+    max: percent_or_full(statement, "max"),
   }
 }
 
@@ -286,6 +287,10 @@ fn color_of(statement: Statement) -> Color {
     else fail statement.mistake("color= needs six hex digits, such as ffd9b0, not '{text}'")
 
   Color { red, green, blue }
+}
+
+fn percent_or_full(statement: Statement, key: Str) -> Percent {
+  if statement.setting(key) is none { 100 } else { statement.whole_number(key, 100) }
 }
 
 fn cues_of(statements: [Statement], lamp_names: Names, mark_names: Names) -> List<Cue> {
@@ -376,7 +381,7 @@ fn turn_on(edit cue: Cue, statement: Statement, lamp_names: Names) {
   claim identical(cue, Cue { ..old cue, percents: cue.percents })
 
   statement.allow(["at"])
-  percent = if statement.setting("at") is none { 100 } else { statement.whole_number("at", 100) }
+  percent = percent_or_full(statement, "at")
   for name in statement.names {
     lamp = lamp_names.find(name, statement)
 

@@ -121,7 +121,7 @@ fn problem_with(keyword: Str, line: Str) -> Text {
 table settings_of(keyword: Keyword) -> Str {
   :stage => "width depth face"
   :mark  => "at"
-  :lamp  => "at aim beam soft candela color top right bottom left"
+  :lamp  => "at aim beam soft candela color max top right bottom left"
   :cue   => "level"
   :on    => "at"
   :marks => ""
@@ -160,6 +160,7 @@ test "a number is accepted at both ends of its range, and refused just past them
     ("top", "{lamp} candela=1 beam=9 top=?", -90, 90, 0.001),
     ("left", "{lamp} candela=1 beam=9 left=0,?", -180, 180, 0.001),
     ("candela", "{lamp} beam=9 candela=?", 0, 10_000_000, 1),
+    ("max", "{lamp} beam=9 candela=1 max=?", 0, 100, 1),
     ("level", "cue c level=?", 0, 1_000_000, 0.001),
     ("at", "on l at=?", 0, 100, 1),
     ("at", "trim c l at=?", 0, 100, 1),
@@ -215,13 +216,14 @@ data WrittenLamp {
   shutters: [WrittenShutter?; 4],
   candela: light.Candela,
   color: Color,
+  max: light.Percent,
 } where position != aim
 
 test "any lamp reads back" (lamp: WrittenLamp) {
   WrittenLamp { position, aim, angle, candela, color, .. } = lamp
   soft = angle * lamp.soft_percent / 200
   var line = "lamp l at={written(position)} aim={written(aim)} beam={Number.units(angle)}"
-  line.add(" soft={Number.units(soft)} candela={candela}")
+  line.add(" soft={Number.units(soft)} candela={candela} max={lamp.max}")
   line.add(" color={codec.hex([color.red, color.green, color.blue])}")
 
   var shutters = List<Shutter>()
@@ -239,6 +241,7 @@ test "any lamp reads back" (lamp: WrittenLamp) {
     shutters,
     candela,
     color,
+    max: lamp.max,
   }
 
   expect read(with_line("lamp", line)).lamps == [Lamp("l", focus)]
@@ -335,4 +338,22 @@ test "a hold needs a cue above it in its own file" {
   expect plot_of(
     statements_of("f", sample) + statements_of("g", "trim one key at=1\nhold key")
   ) fails Mistake { problem: "'hold' has to follow a cue", .. }
+}
+
+test "a max is a whole number, and is 100 if it's left out" {
+  expect read(sample).lamps.map(lamp => lamp.max) == [100, 100]
+  for text in ["101", "-1", "79.5", "80.0", "80%", "80,90", "full", "", "18446744073709551696"] {
+    expect problem_with("lamp", "$ max={text}")
+      == "max= needs a whole number from 0 to 100, not '{text}'"
+  }
+
+  expect problem_with("lamp", "$ max=80 max=80") == "max= is given twice"
+}
+
+test "a lamp runs at its max if it's set higher, and otherwise just as it's set" {
+  limited = sample.replace("candela=900", "candela=900 max=40")
+  expect percents_in(read(limited)) == [[40, 0], [40, 100]]
+  expect percents_in(read("{limited}\nhold key\ntrim one key fill at=41")) == [[40, 41], [40, 100]]
+  expect percents_in(read("{limited}\ntrim two key at=39")) == [[40, 0], [39, 100]]
+  expect percents_in(read(limited.replace("max=40", "max=0"))) == [[0, 0], [0, 100]]
 }
