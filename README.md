@@ -58,7 +58,15 @@ A lamp gives candela × dimmer × filter × fade ÷ distance² lux, rounded once
 light from every direction, backlight included, so one that's lit only from behind can pass.
 
 Where a cue or a trim sets a lamp above its max, it runs at its max, even if it's held, and there's no
-warning. A lower percent isn't scaled, so 40% is still 40%. With `max=0` it's off in every cue.
+warning. A lower percent isn't scaled, so 40% is still 40%. With `max=0` it's off in every cue. Under a
+dim mark, a lamp whose max is below 100 shows what it would give there, in place of at full:
+
+    key gives 200.000 lux at its max of 80%
+    key gives 100.000 lux at 40%, and would give 200.000 lux at its max of 80%
+    key is off, and would give 200.000 lux at its max of 80%
+
+Lamps are listed by what they give, most first, then by what they would give at their max, and then by
+name.
 
 A point exactly on a cone's edge or a shutter's cut is dark, which errs toward a warning. That holds
 even on the seam between two lamps that are cut to the same line, so a mark there is told that no

@@ -118,6 +118,8 @@ pub fn Lamp.set_to(self, percent: Percent) -> Beam {
   Beam { lamp: self, percent: min(percent, @max) }
 }
 
+pub fn Lamp.at_max(self) -> Beam { Beam { lamp: self, percent: @max } }
+
 // A beam's light along a line that runs across the stage, with all that doesn't depend on x worked
 // out ahead.
 pub type Profile {

@@ -673,7 +673,7 @@ fn differences(before: Plot, after: Plot) -> Text {
     held = cue.holds.map(lamp => before.lamps[lamp].name)
     for n, reading in readings_in(before, cue) {
       best = reading.reaches.sum(reach => {
-        if reach.percent == 0 or held.has(reach.lamp) { reach.light } else { reach.light_at_full }
+        if reach.percent == 0 or held.has(reach.lamp) { reach.light } else { reach.light_at_max }
       })
 
       relit = readings_in(after, after.cues[i])[n]
@@ -799,5 +799,110 @@ test "totals, plans, pictures and exit codes are just as if the cue had set the 
     for name in ["cue-day.png", "cue-dusk.png"] {
       expect read_file_bytes("a/{name}") is some(bytes) and read_file_bytes("b/{name}") == bytes
     }
+  })
+}
+
+test "a max in the hall's file leaves a mark dim that the show would have lit" with scenarios {
+  expected = """
+    Cue day: 1 of 2 marks below 150 lux
+      A  a    200.000 lux
+      B  b    128.000 lux  DIM, 22.000 lux short
+           key gives 128.000 lux at its max of 80%
+
+    """
+  with_tool(() => {
+    write_file("hall", key_hall)
+    write_file("show", "mark b at=3,3\ncue day level=150\non key\n")
+    expect run_command("hall show --brief") == CommandResult { exit_code: 1, stdout: expected }
+  })
+}
+
+test "under a dim mark, a lamp shows what it would give at its max" with scenarios {
+  cues = """
+    cue low level=200
+      on key at=40
+    cue even level=200
+      on key at=80
+    cue over level=200.001
+      on key at=81
+    cue dark level=1
+    """
+  expected = """
+    Cue low: 1 of 1 mark below 200 lux
+      A  a    100.000 lux  DIM, 100.000 lux short
+           key gives 100.000 lux at 40%, and would give 200.000 lux at its max of 80%
+
+    Cue even: 0 of 1 mark below 200 lux
+      A  a    200.000 lux
+
+    Cue over: 1 of 1 mark below 200.001 lux
+      A  a    200.000 lux  DIM, 0.001 lux short
+           key gives 200.000 lux at its max of 80%
+
+    Cue dark: 1 of 1 mark below 1 lux
+      A  a      0.000 lux  DIM, 1.000 lux short
+           key is off, and would give 200.000 lux at its max of 80%
+
+    """
+  with_tool(() => {
+    write_file("plot", "{key_hall}\n{cues}")
+    expect run_command("plot --brief") == CommandResult { exit_code: 1, stdout: expected }
+  })
+}
+
+test "lamps that tie are listed by what they'd give at their max, and a dead one is off"
+    with scenarios {
+  rig = """
+    stage width=8 depth=6
+    mark a at=0,3
+    lamp dead at=0,3,5.6 aim=0,3,0 beam=100 candela=16000 max=0
+    lamp wide at=0,3,5.6 aim=0,3,0 beam=100 candela=4000
+    lamp big at=0,3,5.6 aim=0,3,0 beam=100 candela=8000 max=25
+    lamp arc at=0,3,5.6 aim=0,3,0 beam=100 candela=8000 max=50
+    lamp glow at=0,3,5.6 aim=0,3,0 beam=100 candela=160 max=100
+    cue night level=50
+      on dead glow
+    """
+  expected = """
+    Cue night: 1 of 1 mark below 50 lux
+      A  a     10.000 lux  DIM, 40.000 lux short
+           glow gives 10.000 lux at full
+           arc  is off, and would give 250.000 lux at its max of 50%
+           wide is off, and would give 250.000 lux at full
+           big  is off, and would give 125.000 lux at its max of 25%
+           dead is off, and would give 0.000 lux at its max of 0%
+
+    """
+  with_tool(() => {
+    write_file("rig", rig)
+    expect run_command("rig --brief") == CommandResult { exit_code: 1, stdout: expected }
+  })
+}
+
+test "a plan shows a lamp at its max" with scenarios {
+  limited = """
+    stage width=7.6 depth=0.6
+    mark a at=0,0.3
+    mark b at=3,0.3
+    lamp key at=0,0.3,5.6 aim=0,0.3,0 beam=80 candela=4000 max=50
+    cue strip level=100
+      on key
+    """
+  expected = """
+    Cue strip: 1 of 2 marks below 100 lux
+      +----------------------------------------------------------------------------+
+      |    ::::::::::::::++++++++++++++++++++++++++++++++++++++++::::::::::::::    |
+      |    ::::::::::::::+++++++++++++++++++(A)++++++++++++++++++:::::::::!B!::    |
+      |    ::::::::::::::++++++++++++++++++++++++++++++++++++++++::::::::::::::    |
+      +----------------------------------------------------------------------------+
+      blank: no light   . :  below the level   + #  at it or above   !A!  a dim mark
+      A  a    125.000 lux
+      B  b     80.000 lux  DIM, 20.000 lux short
+           key gives 80.000 lux at its max of 50%
+
+    """
+  with_tool(() => {
+    write_file("limited", limited)
+    expect run_command("limited") == CommandResult { exit_code: 1, stdout: expected }
   })
 }

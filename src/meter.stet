@@ -3,7 +3,13 @@ import ./light { Beam, Millilux, Percent, total_at }
 import ./plot { Level, Mark }
 
 // A lamp whose cone and shutters admit a mark, whether it's on or off.
-pub data Reach { lamp: Text, percent: Percent, light: Millilux, light_at_full: Millilux }
+pub data Reach {
+  lamp: Text,
+  percent: Percent,
+  max: Percent,
+  light: Millilux,
+  light_at_max: Millilux,
+}
 
 pub data Reading { mark: Mark, total: Int, is_dim: Bool, reaches: List<Reach> }
 
@@ -29,12 +35,14 @@ fn measure(beams: [Beam], mark: Mark, level: Level) -> Reading {
   claim result.reaches.map(reach => reach.lamp)
     == beams.filter(beam => beam.lamp.cone.covers(mark.point)).map(beam => beam.lamp.name)
 
-  // Each is listed with its own dimmer, its own light, and the light that it would give at full.
+  // Each is listed with its own dimmer and max, and the light that it gives at each of them.
   claim every i, beam in beams.filter(each => each.lamp.cone.covers(mark.point)) {
     reach = result.reaches[i]
     reach.percent == beam.percent
+      and reach.max == beam.lamp.max
       and reach.light == beam.light_at(mark.point)
-      and reach.light_at_full == Beam { lamp: beam.lamp, percent: 100 }.light_at(mark.point)
+      and reach.light_at_max
+        == Beam { lamp: beam.lamp, percent: beam.lamp.max }.light_at(mark.point)
   }
 
   // The lamps that are listed account for all of the mark's light.
@@ -49,8 +57,9 @@ fn measure(beams: [Beam], mark: Mark, level: Level) -> Reading {
     reaches.push(Reach {
       lamp: beam.lamp.name,
       percent: beam.percent,
+      max: beam.lamp.max,
       light: beam.light_at(mark.point),
-      light_at_full: Beam { ..beam, percent: 100 }.light_at(mark.point),
+      light_at_max: beam.lamp.at_max().light_at(mark.point),
     })
   }
 

@@ -65,15 +65,16 @@ fn lamp_list(reaches: [Reach]) -> Text {
 fn brightest_first(reaches: [Reach]) -> List<Reach> {
   claim is_permutation(result, reaches)
 
-  reaches.sorted_by(reach => (-reach.light, -reach.light_at_full, reach.lamp[..]))
+  reaches.sorted_by(reach => (-reach.light, -reach.light_at_max, reach.lamp[..]))
 }
 
 fn lamp_line(reach: Reach, width: Int) -> Text {
-  at_full = "would give {lux(reach.light_at_full)} at full"
+  at_max = if reach.max == 100 { "at full" } else { "at its max of {reach.max}%" }
+  would_give = "would give {lux(reach.light_at_max)} {at_max}"
   share = match reach.percent {
-    0 => "is off, and {at_full}"
-    100 => "gives {lux(reach.light)} at full"
-    else => "gives {lux(reach.light)} at {reach.percent}%, and {at_full}"
+    0 => "is off, and {would_give}"
+    percent if percent == reach.max => "gives {lux(reach.light)} {at_max}"
+    else => "gives {lux(reach.light)} at {reach.percent}%, and {would_give}"
   }
 
   "       {unicode.pad_end(reach.lamp, width)} {share}\n"
@@ -130,8 +131,16 @@ pub fn label(index: Size) -> Text {
 
 test "a lamp is only called off at 0%, and at full at 100%" {
   percent = each(1, 99)
-  expect lamp_line(Reach { lamp: "a", percent, light: 5, light_at_full: 7 }, 1)
+  expect lamp_line(Reach { lamp: "a", percent, max: 100, light: 5, light_at_max: 7 }, 1)
     == "       a gives 0.005 lux at {percent}%, and would give 0.007 lux at full\n"
+}
+
+test "a max is shown from 1% to 99%, even if its light rounds to nothing" {
+  limit = each(1, 99)
+  expect lamp_line(Reach { lamp: "a", percent: limit, max: limit, light: 0, light_at_max: 0 }, 1)
+    == "       a gives 0.000 lux at its max of {limit}%\n"
+  expect lamp_line(Reach { lamp: "a", percent: 98, max: 99, light: 0, light_at_max: 0 }, 1)
+    == "       a gives 0.000 lux at 98%, and would give 0.000 lux at its max of 99%\n"
 }
 
 test "names are lined up by how wide they look" {
