@@ -109,11 +109,12 @@ A relight prints only new trims. So if the hall's trims are on its command line,
 `>>`, or save to another. With `>`, the shell would empty it before it's read. To bring a trimmed lamp
 down, edit or delete its higher trims.
 
-A relight only raises *free* lamps, which are above 0% and aren't held. A mark is *out of reach* if it
-would be dim with all of them at full, and nothing is raised for its sake. For each other dim mark, in
-the cue's order, it raises the free lamp that would give that mark the most at full, then the next,
-until the mark is lit. A tie goes to the first by name. Then it lowers each raised lamp, by name, as far
-as it can without a lit mark going dim, but never below where it started.
+A relight only raises *free* lamps, which are above 0% and aren't held. It never raises one past its
+max. A mark is *out of reach* if it would be dim with each of them at its max, and nothing is raised for
+its sake. For each other dim mark, in the cue's order, it raises the free lamp that would give that mark
+the most at its max, then the next, until the mark is lit. A tie goes to the first by name. Then it
+lowers each raised lamp, by name, as far as it can without a lit mark going dim, but never below where
+it started.
 
 It exits with 0 if no mark stays dim, and otherwise with 1. `--cue` chooses the cues, `--out` is
 refused, and `--brief`, `--size` and `--brighten` change nothing.

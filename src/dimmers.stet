@@ -6,7 +6,7 @@ import ./plot { Level, Mark }
 import ./space { Point }
 
 pub spec fn light_of(lamp: Lamp, percent: Int, point: Point) -> Int {
-  if 0 <= percent <= 100 { Beam { lamp, percent }.light_at(point) } else { 0 }
+  if 0 <= percent <= lamp.max { Beam { lamp, percent }.light_at(point) } else { 0 }
 }
 
 pub spec fn total_of(beams: [Beam], point: Point) -> Int { beams.sum(beam => beam.light_at(point)) }
@@ -15,8 +15,8 @@ pub spec fn total_of(beams: [Beam], point: Point) -> Int { beams.sum(beam => bea
 // the claims that need it say so.
 pub spec fn rises(lamp: Lamp) -> Bool {
   every point: Point {
-    every low in 0..=100 {
-      every high in low..=100 { light_of(lamp, low, point) <= light_of(lamp, high, point) }
+    every low in 0..=lamp.max {
+      every high in low..=lamp.max { light_of(lamp, low, point) <= light_of(lamp, high, point) }
     }
   }
 }
@@ -44,15 +44,15 @@ fn is_free(beams: [Beam], holds: Set<Size>, lamp: Size) -> Bool {
   beams[lamp].percent > 0 and not holds.has(lamp)
 }
 
-// The beams with every free lamp at full. A mark that's dim even then is out of reach.
-pub fn at_full(beams: [Beam], holds: Set<Size>) -> List<Beam> {
+// The beams with every free lamp at its max. A mark that's dim even then is out of reach.
+pub fn at_max(beams: [Beam], holds: Set<Size>) -> List<Beam> {
   claim raises_free_lamps(beams, result, holds)
   claim every i, beam in beams {
-    beam.percent == 0 or holds.has(i) or result[i].percent == 100
+    beam.percent == 0 or holds.has(i) or result[i].percent == beam.lamp.max
   }
 
   List.filled_by(beams.size, lamp => {
-    if is_free(beams, holds, lamp) { Beam { ..beams[lamp], percent: 100 } } else { beams[lamp] }
+    if is_free(beams, holds, lamp) { beams[lamp].lamp.at_max() } else { beams[lamp] }
   })
 }
 
@@ -63,8 +63,7 @@ pub fn relit(beams: [Beam], holds: Set<Size>, marks: [Mark], level: Level) -> Li
   // Just the marks that are out of reach stay dim, and no mark loses any light.
   claim if all_rise(beams) {
     every mark in marks {
-      (total_of(result, mark.point) < level)
-        == (total_of(at_full(beams, holds), mark.point) < level)
+      (total_of(result, mark.point) < level) == (total_of(at_max(beams, holds), mark.point) < level)
     }
   }
 
@@ -81,8 +80,8 @@ pub fn relit(beams: [Beam], holds: Set<Size>, marks: [Mark], level: Level) -> Li
     }
   }
 
-  full = at_full(beams, holds)
-  in_reach = marks.map(mark => mark.point).filter(point => total_at(full, point) >= level)
+  maxed = at_max(beams, holds)
+  in_reach = marks.map(mark => mark.point).filter(point => total_at(maxed, point) >= level)
   free = free_by_name(beams, holds)
 
   var raised = copy beams
@@ -92,18 +91,18 @@ pub fn relit(beams: [Beam], holds: Set<Size>, marks: [Mark], level: Level) -> Li
 
     spec before = raised
     if total_at(raised, point) < level {
-      light_up(edit raised, strongest_first(free, full, point), point, level)
+      light_up(edit raised, strongest_first(free, maxed, point), point, level)
       prove raises_free_lamps(beams, raised, holds)
-      prove total_of(raised, point) >= level or is_below(full, raised)
+      prove total_of(raised, point) >= level or is_below(maxed, raised)
       proof more_light(before, raised)
-      proof more_light(full, raised)
+      proof more_light(maxed, raised)
     }
   }
 
   take_back(edit raised, beams, free, in_reach, level)
 
   // A mark that's out of reach is dim at these settings too.
-  proof more_light(raised, full)
+  proof more_light(raised, maxed)
   raised
 }
 
@@ -122,18 +121,18 @@ fn free_by_name(beams: [Beam], holds: Set<Size>) -> List<Size> {
 }
 
 // The sort is stable, so lamps that tie stay in order of name.
-fn strongest_first(free: [Size], full: [Beam], point: Point) -> List<Size> {
+fn strongest_first(free: [Size], maxed: [Beam], point: Point) -> List<Size> {
   claim is_permutation(result, free)
 
-  lights = full.map(beam => beam.light_at(point))
+  lights = maxed.map(beam => beam.light_at(point))
   free.sorted_by(lamp => -lights[lamp])
 }
 
-// Raises each of these lamps in turn, as far as full, until the point has the level.
+// Raises each of these lamps in turn, as far as its max, until the point has the level.
 fn light_up(edit beams: [Beam], lamps: [Size], point: Point, level: Level) {
   claim is_below(old beams, beams)
   claim every i, beam in beams { lamps.has(i) or beam.percent == (old beams)[i].percent }
-  claim total_of(beams, point) >= level or all_at_full(beams, lamps)
+  claim total_of(beams, point) >= level or all_at_max(beams, lamps)
 
   var total = total_at(beams, point)
   for lamp in lamps {
@@ -146,14 +145,14 @@ fn light_up(edit beams: [Beam], lamps: [Size], point: Point, level: Level) {
   }
 }
 
-// Raises a lamp until it gives a point the millilux that are needed, or is at full. Light is
+// Raises a lamp until it gives a point the millilux that are needed, or is at its max. Light is
 // rounded at each percent, so the answer can't be found by dividing.
 fn raise(edit beam: Beam, point: Point, needed: Int) {
   claim identical(beam.lamp, old beam.lamp) and beam.percent >= old beam.percent
-  claim beam.percent == 100 or beam.light_at(point) >= needed
+  claim beam.percent == beam.lamp.max or beam.light_at(point) >= needed
   claim beam.percent == old beam.percent or light_of(beam.lamp, beam.percent - 1, point) < needed
 
-  while beam.percent < 100 and beam.light_at(point) < needed { beam.percent += 1 }
+  while beam.percent < beam.lamp.max and beam.light_at(point) < needed { beam.percent += 1 }
 }
 
 // Lowers each of these lamps in turn, as far as it can go with every point still lit. One that was

@@ -20,13 +20,13 @@ fn plain_relit(start: [Beam], holds: Set<Size>, marks: [Mark], level: Level) -> 
   by_name = List.filled_by(start.size, i => i).sorted_by(i => start[i].lamp.name[..])
   free = by_name.filter(i => start[i].percent > 0 and not holds.has(i))
   var full = copy start, beams = copy start
-  for i in free { full[i].percent = 100 }
+  for i in free { full[i].percent = start[i].lamp.max }
 
   for mark in dim_ones(start, marks, level) {
     if dim_ones(full, [mark], level).size == 1 { continue }
     while dim_ones(beams, [mark], level).size == 1 {
       best = free
-        .filter(i => beams[i].percent < 100)
+        .filter(i => beams[i].percent < start[i].lamp.max)
         .min_by(i => (-full[i].light_at(mark.point), start[i].lamp.name[..]))
       beams[best else panic("the mark is in reach")].percent += 1
     }
@@ -45,8 +45,8 @@ fn plain_relit(start: [Beam], holds: Set<Size>, marks: [Mark], level: Level) -> 
 
 // The order of lowering seldom matters in one tour, so each seed tries many.
 test "a relight matches the plain version" (seed: u32) {
-  for n in 0..20 {
-    tour = Tour(seed *% 20 +% u32(n)).plot()
+  for n in 0..40 {
+    tour = Tour(seed *% 40 +% u32(n)).plot()
     for cue in tour.cues {
       (beams, marks) = (tour.beams_in(cue), tour.marks_in(cue))
       expect percents(relit(beams, cue.holds, marks, cue.level))
@@ -83,7 +83,7 @@ test "only free lamps are raised, and each is needed to light the marks that are
     (start, marks) = (tour.beams_in(cue), tour.marks_in(cue))
     beams = relit(start, cue.holds, marks, cue.level)
     dim = dim_ones(beams, marks, cue.level)
-    expect dim == dim_ones(at_full(start, cue.holds), marks, cue.level)
+    expect dim == dim_ones(at_max(start, cue.holds), marks, cue.level)
 
     for i, beam in beams {
       if beam.percent == start[i].percent { continue }
@@ -96,9 +96,10 @@ test "only free lamps are raised, and each is needed to light the marks that are
 const center = Mark { name: "center", point: Point { x: 0, y: 0, z: 0 } }
 
 // At full, it gives the center a tenth of a millilux for each candela.
-fn faint(name: Str, candela: light.Candela, percent: Percent) -> Beam {
+fn faint(name: Str, candela: light.Candela, percent: Percent, limit: Percent = 100) -> Beam {
   position = Point { x: 0, y: 0, z: 100_000 }
-  Beam { lamp: Lamp(name, Focus { position, aim: center.point, angle: 9.0, candela }), percent }
+  focus = Focus { position, aim: center.point, angle: 9.0, candela, max: limit }
+  Beam { lamp: Lamp(name, focus), percent }
 }
 
 test "a lamp stops at the first percent whose light rounds up to the level" {
@@ -113,6 +114,19 @@ test "nothing is raised for a mark that's a millilux out of reach" {
   beams = [faint("a", 1000, 10), faint("b", 1000, 10)]
   expect percents(relit(beams, Set.of([1]), [center], 110)) == [100, 10]
   expect percents(relit(beams, Set.of([1]), [center], 111)) == [10, 10]
+}
+
+test "a mark is in reach only if the lamps can light it at their max" {
+  beams = [faint("a", 1000, 10, limit: 80), faint("b", 1000, 10, limit: 10)]
+  expect percents(relit(beams, Set(), [center], 90)) == [80, 10]
+  expect percents(relit(beams, Set(), [center], 91)) == [10, 10]
+}
+
+test "the strongest lamp is the one that gives the most at its max" {
+  for (limit, expected) in [(49, [10, 40]), (50, [25, 10]), (51, [25, 10])] {
+    beams = [faint("a", 2000, 10, limit), faint("b", 1000, 10)]
+    expect percents(relit(beams, Set(), [center], 60)) == expected
+  }
 }
 
 test "a cue with no lamp has nothing to raise" { expect relit([], Set(), [center], 1).is_empty() }

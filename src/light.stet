@@ -111,7 +111,7 @@ fn directions_of(cone: Cone) -> [Vector; 5] {
 }
 
 // A lamp with its dimmer set.
-pub data Beam { lamp: Lamp, percent: Percent }
+pub data Beam { lamp: Lamp, percent: Percent } where percent <= lamp.max
 
 // A lamp that's set above its max runs at its max.
 pub fn Lamp.set_to(self, percent: Percent) -> Beam {

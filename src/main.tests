@@ -906,3 +906,42 @@ test "a plan shows a lamp at its max" with scenarios {
     expect run_command("limited") == CommandResult { exit_code: 1, stdout: expected }
   })
 }
+
+test "a relight raises no lamp past its max, and says what that leaves out of reach"
+    with scenarios {
+  rig = """
+    lamp dead at=0,3,5.6 aim=a beam=100 candela=16000 max=0
+    lamp fill at=0,3,5.6 aim=a beam=100 candela=1600
+    cue both level=250
+      on dead key fill at=10
+    cue over level=250
+      on dead key
+      on fill at=10
+    cue beyond level=300.001
+      on dead key fill at=10
+    """
+  expected = """
+    trim both fill at=50 # was 10
+    trim both key at=80 # was 10
+    # both: a goes from 35.000 lux to 250.000 lux
+    trim over fill at=50 # was 10
+    # over: a goes from 210.000 lux to 250.000 lux
+    # beyond: a stays dim at 35.000 lux, and can reach only 300.000 lux
+    # dim marks: 3 before, 1 after
+
+    """
+  with_tool(() => {
+    write_file("plot", "{key_hall}\n{rig}")
+    expect run_command("plot --relight") == CommandResult { exit_code: 1, stdout: expected }
+  })
+}
+
+test "max=100 changes no answer" with scenarios {
+  on_tour(() => {
+    write_file("written", tour_hall.replace(" beam=", " max=100 beam="))
+    for option in ["", "--relight"] {
+      result = run_command("hall show {option}")
+      expect result.exit_code <= 1 and run_command("written show {option}") == result
+    }
+  })
+}

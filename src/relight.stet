@@ -5,14 +5,14 @@ import ./plot { Cue, Mark, Plot }
 
 pub data Trim { lamp: Text, was: Percent, percent: Percent }
 
-// The totals of a mark that was dim: before, with the new trims, and with every free lamp at full.
-pub data Outcome { mark: Text, before: Int, after: Int, at_full: Int, stays_dim: Bool }
+// The totals of a mark that was dim: before, with the new trims, and with free lamps at their max.
+pub data Outcome { mark: Text, before: Int, after: Int, at_max: Int, stays_dim: Bool }
 
 pub data Relight { cue: Text, trims: List<Trim>, outcomes: List<Outcome> }
 
 pub spec fn has_mark_out_of_reach(plot: Plot, cue: Cue) -> Bool {
   any mark in plot.marks_in(cue) {
-    total_of(dimmers.at_full(plot.beams_in(cue), cue.holds), mark.point) < cue.level
+    total_of(dimmers.at_max(plot.beams_in(cue), cue.holds), mark.point) < cue.level
   }
 }
 
@@ -29,7 +29,7 @@ pub fn Relight.new(plot: Plot, cue: Cue) -> Relight {
     outcome.mark == mark.name
       and outcome.before == total_of(before, mark.point)
       and outcome.after == total_of(after, mark.point)
-      and outcome.at_full == total_of(dimmers.at_full(before, cue.holds), mark.point)
+      and outcome.at_max == total_of(dimmers.at_max(before, cue.holds), mark.point)
       and outcome.stays_dim == (outcome.after < cue.level)
   }
 
@@ -37,7 +37,7 @@ pub fn Relight.new(plot: Plot, cue: Cue) -> Relight {
 
   (start, marks) = (plot.beams_in(cue), plot.marks_in(cue))
   relit = dimmers.relit(start, cue.holds, marks, cue.level)
-  full = dimmers.at_full(start, cue.holds)
+  maxed = dimmers.at_max(start, cue.holds)
 
   dim = marks.filter(mark => total_at(start, mark.point) < cue.level)
   outcomes = dim.map(mark => {
@@ -46,7 +46,7 @@ pub fn Relight.new(plot: Plot, cue: Cue) -> Relight {
       mark: mark.name,
       before: total_at(start, mark.point),
       after: total,
-      at_full: total_at(full, mark.point),
+      at_max: total_at(maxed, mark.point),
       stays_dim: total < cue.level,
     }
   })
@@ -57,7 +57,7 @@ pub fn Relight.new(plot: Plot, cue: Cue) -> Relight {
 
   prove if all_rise(start) {
     outcomes.any(outcome => outcome.stays_dim)
-      == any mark in marks { total_of(full, mark.point) < cue.level }
+      == any mark in marks { total_of(maxed, mark.point) < cue.level }
   }
 
   Relight { cue: cue.name, trims: trims_between(start, relit), outcomes }

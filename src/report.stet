@@ -110,7 +110,7 @@ fn trim_line(cue: Str, trim: Trim) -> Text {
 
 fn outcome_line(cue: Str, outcome: Outcome) -> Text {
   change = if outcome.stays_dim {
-    "stays dim at {lux(outcome.after)}, and can reach only {lux(outcome.at_full)}"
+    "stays dim at {lux(outcome.after)}, and can reach only {lux(outcome.at_max)}"
   } else {
     "goes from {lux(outcome.before)} to {lux(outcome.after)}"
   }

@@ -72,7 +72,8 @@ pub const queue = """
   """
 
 // A small show for a relight. Its lamps and marks share a few positions, so lamps often tie, and
-// its weakest lamps give so little that rounding hides a step of the dimmer.
+// its weakest lamps give so little that rounding hides a step of the dimmer. In half of the tours,
+// lamps have a max, which may be below, at or above what a cue or a trim sets.
 pub data Tour { lamps: List<Text>, show: Text, trims: List<Text> }
 
 pub fn Tour.new(seed: u32) -> Tour {
@@ -83,7 +84,7 @@ pub fn Tour.new(seed: u32) -> Tour {
 
   is_faint = rng.below(3) == 0
   (height, candela, brightest) = if is_faint { (200, 1, 80) } else { (5, 2000, 500_000) }
-  lamps = names.map(name => {
+  var lamps = names.map(name => {
     x = 2 * rng.below(3) - 2
     beam = ["beam=120", "beam=70", "beam=100 soft=40", "beam=20"][rng.below(4)]
     "lamp {name} at={x},1,{height} aim={x},1,0 {beam} candela={candela * (1 + rng.below(2))}"
@@ -106,6 +107,10 @@ pub fn Tour.new(seed: u32) -> Tour {
         trims.push("trim {cue} {name} at={[0, 5, 50][rng.below(3)]}")
       }
     }
+  }
+
+  if rng.below(2) == 0 {
+    for edit lamp in lamps { lamp.add(" max={[0, 1, 30, 50, 80, 99, 100][rng.below(7)]}") }
   }
 
   Tour { lamps, show, trims }

@@ -12,8 +12,10 @@ spec fn all_lit(beams: [Beam], points: [Point], level: Int) -> Bool {
   every point in points { total_of(beams, point) >= level }
 }
 
-spec fn all_at_full(beams: [Beam], lamps: [Size]) -> Bool {
-  every lamp in lamps { lamp < beams.size and beams[lamp].percent == 100 }
+spec fn all_at_max(beams: [Beam], lamps: [Size]) -> Bool {
+  every lamp in lamps {
+    lamp < beams.size and beams[lamp].percent == beams[lamp].lamp.max
+  }
 }
 
 // Each of these lamps is where it started, or else some point needs its last step.
