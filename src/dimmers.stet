@@ -2,7 +2,7 @@
 part proofs/dimmers
 
 import ./light { Beam, Lamp, Percent, total_at }
-import ./plot { Level, Mark }
+import ./plot { Cue, Level, Mark, Plot }
 import ./space { Point }
 
 pub spec fn light_of(lamp: Lamp, percent: Int, point: Point) -> Int {
@@ -32,6 +32,21 @@ pub spec fn raises_free_lamps(start: [Beam], beams: [Beam], holds: Set<Size>) ->
       and beams[i].percent >= start[i].percent
       and if start[i].percent == 0 or holds.has(i) { beams[i].percent == start[i].percent }
   }
+}
+
+// Whatever a cue or a trim says, no lamp gives a point more than it does at its max.
+pub proof fn no_lamp_outshines_its_max(plot: Plot, cue: Cue, place: Size, point: Point) {
+  require place < plot.lamps.size
+
+  spec lamp = plot.lamps[place]
+  claim if rises(lamp) {
+    plot.beams_in(cue)[place].light_at(point) <= light_of(lamp, lamp.max, point)
+  }
+
+  claim if lamp.max == 0 { plot.beams_in(cue)[place].light_at(point) == 0 }
+
+  beam = plot.beams_in(cue)[place]
+  prove beam.light_at(point) == light_of(lamp, beam.percent, point)
 }
 
 // The light that a point would lose if this lamp were 1% lower.
@@ -100,6 +115,18 @@ pub fn relit(beams: [Beam], holds: Set<Size>, marks: [Mark], level: Level) -> Li
   }
 
   take_back(edit raised, beams, free, in_reach, level)
+  prove every i, beam in raised { beam.percent == beams[i].percent or free.has(i) }
+  prove if all_rise(beams) {
+    every i, beam in raised {
+      beam.percent == beams[i].percent or any point in in_reach {
+        level <= total_of(raised, point) < level + last_step(beam, point)
+      }
+    }
+  }
+
+  prove every point in in_reach {
+    any mark in marks { mark.point == point }
+  }
 
   // A mark that's out of reach is dim at these settings too.
   proof more_light(raised, maxed)

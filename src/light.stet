@@ -52,6 +52,7 @@ pub type Lamp {
 
 pub fn Lamp.new(name: Str, focus: Focus) -> Lamp {
   claim result.name == name
+    and result.max == focus.max
     and result.cone == Cone(focus.position, focus.aim, focus.angle, focus.shutters)
 
   cone = Cone(focus.position, focus.aim, focus.angle, focus.shutters)

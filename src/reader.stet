@@ -44,12 +44,31 @@ spec fn is_on_at(statement: Statement, percent: Int) -> Bool {
     }
 }
 
+spec fn is_line_of(statement: Statement, lamp: Lamp) -> Bool {
+  statement.names == [lamp.name]
+    and if statement.setting("max") is some(text) {
+      text.to_int() == lamp.max
+    } else {
+      lamp.max == 100
+    }
+}
+
 spec fn is_trim_at(statement: Statement, percent: Int) -> Bool {
   statement.keyword is :trim and statement.setting("at") is some(text) and text.to_int() == percent
 }
 
 spec fn is_at_most(statement: Statement, percent: Int) -> Bool {
   statement.setting("at") is some(text) and text.to_int() is some(written) and written <= percent
+}
+
+// The lamps are those of the `lamp` lines before `end`, in order.
+spec fn keep_maxes(lamps: [Lamp], statements: [Statement], end: Int) -> Bool {
+  0 <= end <= statements.size and every at in 0..end {
+    if statements[at].keyword is :lamp {
+      lamps.get(statements[..at].count(statement => statement.keyword is :lamp)) is some(lamp)
+        and is_line_of(statements[at], lamp)
+    }
+  }
 }
 
 // Each cue that names any marks has a `marks` line before `end`.
@@ -70,6 +89,9 @@ pub fn plot_of(statements: [Statement]) -> Plot {
   }
 
   claim if succeeds { not result.marks.is_empty() }
+
+  // Each lamp has the name and the max that its line gives it.
+  claim if succeeds { keep_maxes(result.lamps, statements, statements.size) }
 
   // A cue with no `marks` line names none, and so checks them all.
   claim if succeeds { need_marks_lines(result.cues, statements, statements.size) }
@@ -177,8 +199,10 @@ pub fn plot_of(statements: [Statement]) -> Plot {
   }
 
   var lamps = List<Lamp>(), lamp_names = Names { kind: :lamp }
-  for statement in statements {
+  for at, statement in statements {
     invariant lead_to(lamp_names, lamps.map(lamp => lamp.name))
+    invariant lamps.size == statements[..at].count(each => each.keyword is :lamp)
+    invariant keep_maxes(lamps, statements, at)
 
     if statement.keyword is not :lamp { continue }
     if lamps.size == max_lamps {
