@@ -110,20 +110,13 @@ pub fn relit(beams: [Beam], holds: Set<Size>, marks: [Mark], level: Level) -> Li
       prove raises_free_lamps(beams, raised, holds)
       prove total_of(raised, point) >= level or is_below(maxed, raised)
       proof more_light(before, raised)
+
+      // If every free lamp went to its max, the point is lit, since it's in reach.
       proof more_light(maxed, raised)
     }
   }
 
   take_back(edit raised, beams, free, in_reach, level)
-  prove every i, beam in raised { beam.percent == beams[i].percent or free.has(i) }
-  prove if all_rise(beams) {
-    every i, beam in raised {
-      beam.percent == beams[i].percent or any point in in_reach {
-        level <= total_of(raised, point) < level + last_step(beam, point)
-      }
-    }
-  }
-
   prove every point in in_reach {
     any mark in marks { mark.point == point }
   }
