@@ -168,6 +168,24 @@ test "a higher dimmer never gives less light" (sample: Sample, candela: Candela,
   }
 }
 
+test "a max scales nothing, and no setting gives more light than it does" (
+  sample: Sample,
+  limit: Percent,
+  spot: Spot,
+) {
+  (plain, limited) =
+    (Lamp("test", sample.focus()), Lamp("test", Focus { ..sample.focus(), max: limit }))
+  for point in [spot.point(), sample.aim.point()] {
+    most = Beam { lamp: plain, percent: limit }.light_at(point)
+    for percent in 0..=100 {
+      light = limited.set_to(percent).light_at(point)
+      expect light <= most
+      expect light
+        == if percent > limit { most } else { Beam { lamp: plain, percent }.light_at(point) }
+    }
+  }
+}
+
 test "a filter passes each primary by its own channel" {
   for value in 0..=255 {
     color = Color { red: u8(value), green: u8(255 - value), blue: u8(value / 2) }

@@ -29,7 +29,18 @@ out_of_reach=$(grep -c 'stays dim' lamps.trims)
 [ "$(tail -n 1 lamps.trims)" = "# dim marks: 1000 before, $out_of_reach after" ]
 
 # With the trims, each mark has the total that was stated, and is dim only if that was stated.
-expect_dim lamps show lamps.trims --brief > report
-awk '$4 == "goes" { print $3, $9, "" } $4 == "stays" { print $3, $7, "DIM," }' lamps.trims > stated
-awk '/^  [A-Z]/ { print $2, $3, $5 }' report > measured
-cmp stated measured
+expect_as_stated() {
+  expect_dim "$1" show "$1.trims" --brief > report
+  awk '$4 == "goes" { print $3, $9, "" } $4 == "stays" { print $3, $7, "DIM," }' "$1.trims" > stated
+  awk '/^  [A-Z]/ { print $2, $3, $5 }' report > measured
+  cmp stated measured
+}
+
+expect_as_stated lamps
+
+# The same holds when the lamps have maxes, and no trim is above its lamp's.
+awk '{ print $0, "max=" (NR % 50 ? 100 - NR % 10 : 0) }' lamps > limited
+expect_dim limited show --relight > limited.trims
+[ "$(grep -c '^trim' limited.trims)" -gt 900 ]
+expect_as_stated limited
+awk -F '[ =]' '$1 == "lamp" { max[$2] = $NF } $1 == "trim" && $5 > max[$3] { exit 1 }' limited limited.trims
