@@ -130,6 +130,8 @@ These are proved, for every run that doesn't panic. Each group ends with where i
   them all.
 - A lamp that's trimmed in a cue is set to the highest of its trims. Any other lamp on an `on` line is
   set to that line's percent, and the cue's other lamps are off.
+- Each lamp has the max that its line gives, or 100 if it gives none. In every cue it runs at the lower
+  of that and what it's set to, held or not, so one with `max=0` gives no light.
 - A cue holds just the lamps on its `hold` lines.
 - Only tested: reading the files and splitting them into words, reading positions, angles, candela,
   colors and levels, and which plots are accepted or refused, including that no two lamps or cues share
@@ -140,6 +142,8 @@ These are proved, for every run that doesn't panic. Each group ends with where i
 - A mark's total is the exact sum of each lamp's millilux, in whatever order the lamps come.
 - A mark gets nothing from a lamp that's off, or if it's behind that lamp, beyond its shutters or
   outside its cone.
+- No lamp gives a mark or a cell more in a cue than it does at its max, provided that a higher dimmer
+  never gives less light. That's floating point, and is only tested.
 - A lamp's span in a row has exactly the cells that it covers, and solving it never overflows.
 - A cell's total is exactly what a mark at its middle would get, and its red, green and blue are
   exact sums too. All four ignore the order of the lamps, and are 0 unless a lamp that's on covers
@@ -148,14 +152,15 @@ These are proved, for every run that doesn't panic. Each group ends with where i
   clears each plane by more than rounding to the nearest integers could have moved it.
 - Only tested, against plain trigonometry: that the cone's width and the shutters' planes match the
   angles given, and how bright a lamp is where it does reach, including its soft edge. Marks and
-  cells share that formula.
+  cells share that formula. It's also only tested that a max doesn't scale a lamp's light, and that a
+  plot with no max below 100 keeps its answers.
 
 **From the light to the report and the exit code**
 
 - Each of a cue's marks is flagged exactly when its total is below the cue's level. Measuring isn't
   given the brightening.
-- The lamps found for a mark are just those that cover it. Each comes with its own percent, its own
-  light and its light at full, and their shares add up to the mark's total.
+- The lamps found for a mark are just those that cover it. Each comes with its own percent and max,
+  and its light at each of them, and their shares add up to the mark's total.
 - Every cue that's reported on has at least one mark checked.
 - The printed list has every one of the cue's marks. Just those that are flagged are called dim, and
   each of those has one line for each lamp that was found.
@@ -174,9 +179,11 @@ These are proved, for every run that doesn't panic. Each group ends with where i
 **A relight**
 
 - It lowers no lamp below where it started, raises none that's off or held, and writes no file.
+  That it raises none past its max is a rule of the type that holds a lamp's setting, which is checked
+  as it runs wherever the compiler couldn't prove it.
 - For each cue that was asked for, it prints a trim for each lamp that ended higher, and for no other.
   Then it prints a line for each mark that was dim, made from that mark's exact totals before, at the
-  new percents, and with every free lamp at full.
+  new percents, and with every free lamp at its max.
 - These three are proved provided that a higher dimmer never gives less light. That's floating point,
   and is only tested.
   - Just the marks that are out of reach stay dim, and no mark loses any light.
