@@ -121,86 +121,86 @@ refused, and `--brief`, `--size` and `--brighten` change nothing.
 
 ## What's proved, and what's tested
 
-These are proved, for every run that doesn't panic. Each group ends with where its proofs stop.
+The proofs hold for every run that doesn't panic. Each group ends with what's only tested.
 
-**From a plot's lines to a cue**
+A rule marked † is proved provided that a higher dimmer never gives less light. That rests on floating
+point, and is only tested.
 
-- A plot that's accepted has a mark, a lamp or a cue for each such line.
-- Every mark on a `marks` line is checked in the cue above it, and a cue with no such line checks
-  them all.
+**Reading a plot**
+
+- A plot that's accepted has as many marks, lamps and cues as it has lines for them.
+- A cue checks every mark on its `marks` lines, or all the marks if it has no such line.
 - A lamp that's trimmed in a cue is set to the highest of its trims. Any other lamp on an `on` line is
   set to that line's percent, and the cue's other lamps are off.
-- Each lamp has the max that its line gives, or 100 if it gives none. In every cue it runs at the lower
-  of that and what it's set to, held or not, so one with `max=0` gives no light.
+- A lamp's max is what its line says, or else 100. It runs at the lower of its max and its setting,
+  held or not, so one with `max=0` gives no light.
 - A cue holds just the lamps on its `hold` lines.
-- Only tested: reading the files and splitting them into words, reading positions, angles, candela,
-  colors and levels, and which plots are accepted or refused, including that no two lamps or cues share
-  a name.
+- Only tested: reading the command line and the files, and splitting lines into words. So is reading
+  the stage, levels, marks' and cues' names, positions, aims, angles, shutters, candela and colors. So
+  is which plots are accepted or refused, including that no name is used twice.
 
-**Light.** A lamp's angles are turned into integers once. These hold for every lamp in that form.
+**Light**
 
-- A mark's total is the exact sum of each lamp's millilux, in whatever order the lamps come.
+- A mark's total is the exact sum of what each lamp gives it, in whatever order the lamps come.
 - A mark gets nothing from a lamp that's off, or if it's behind that lamp, beyond its shutters or
   outside its cone.
-- No lamp gives a mark or a cell more in a cue than it does at its max, provided that a higher dimmer
-  never gives less light. That's floating point, and is only tested.
-- A lamp's span in a row has exactly the cells that it covers, and solving it never overflows.
-- A cell's total is exactly what a mark at its middle would get, and its red, green and blue are
-  exact sums too. All four ignore the order of the lamps, and are 0 unless a lamp that's on covers
-  the cell.
-- A lamp's cone starts where it hangs, faces its aim and has a plane for each shutter. A lit point
-  clears each plane by more than rounding to the nearest integers could have moved it.
-- Only tested, against plain trigonometry: that the cone's width and the shutters' planes match the
-  angles given, and how bright a lamp is where it does reach, including its soft edge. Marks and
-  cells share that formula. It's also only tested that a max doesn't scale a lamp's light, and that a
-  plot with no max below 100 keeps its answers.
+- No lamp gives a mark or a plan's cell more light than it does at its max. †
+- A cell's total is exactly what a mark at its middle would get, and finding the cells that a lamp
+  covers never overflows. A cell's color ignores the order of the lamps too, and it has no light of any
+  color unless a lamp that's on covers it.
+- A lamp's cone starts where it hangs, faces its aim and is cut by each of its shutters. Rounding a
+  shutter's edge to integers lets no light past it.
+- Only tested, against plain trigonometry: that a cone's edge and its shutters lie at the angles that
+  you gave, and how bright a lamp is inside them, including its soft edge. It's also only tested that a
+  max doesn't scale a lamp's light, and that a plot with no max below 100 keeps its answers.
 
-**From the light to the report and the exit code**
+**The report and the exit code**
 
-- Each of a cue's marks is flagged exactly when its total is below the cue's level. Measuring isn't
-  given the brightening.
-- The lamps found for a mark are just those that cover it. Each comes with its own percent and max,
-  and its light at each of them, and their shares add up to the mark's total.
-- Every cue that's reported on has at least one mark checked.
-- The printed list has every one of the cue's marks. Just those that are flagged are called dim, and
-  each of those has one line for each lamp that was found.
-- The heading, the list, the terminal plan and the picture are given the cue's own lamps, level and
-  readings.
-- Without `--relight`, a run that gets through its cues exits with 1 if any that was asked for has a
-  mark below its level, and otherwise with 0. Any run that fails on the way exits with neither.
-- With `--out`, a run that exits with 0 or 1 has saved a newly drawn picture of every cue that was
-  asked for, at the size and exposure asked for. No file is written but the picture of a cue that
-  was reported, and no cue is reported unless it was asked for.
-- A picture is only saved after checking that its file is none of the inputs.
-- Only tested: the words and numbers within a line, the heading's count, the order of the lamps
-  under a mark, reading the command line, that every cue that was asked for is printed once, and that
-  each cue's picture has a file name of its own.
+- A mark is flagged exactly when its total is below the cue's level, whatever the brightening.
+- Every cue that's reported has at least one mark checked, and was asked for.
+- The report has a line for each of the cue's marks. Under each flagged mark, and no other, it has a
+  line for each lamp that reaches it, and for no other lamp.
+- A lamp's line is made from its own percent and max, and its light at each. What the listed lamps give
+  adds up to the mark's total.
+- The heading, the list, the terminal plan and the picture are all made from the cue's own lamps, level
+  and totals.
+- A finished report exits with 1 if any cue that was asked for has a dim mark, and otherwise with 0.
+  After a mistake in the plot or a failed write, the exit code is neither.
+- With `--out`, a finished report has saved a fresh picture of every cue that was asked for, at the size
+  and exposure asked for. No other file is written, and no picture is saved until it's been checked
+  that its file is none of the inputs.
+- Only tested: what each printed line says, here and in a relight, including its numbers and the word
+  `DIM`. So are the order of the lamps under a mark, that every cue that was asked for is printed once,
+  that each picture has a file name of its own, and the exit code for a bad command line.
 
 **A relight**
 
 - It lowers no lamp below where it started, raises none that's off or held, and writes no file.
-  That it raises none past its max is a rule of the type that holds a lamp's setting, which is checked
-  as it runs wherever the compiler couldn't prove it.
-- For each cue that was asked for, it prints a trim for each lamp that ended higher, and for no other.
-  Then it prints a line for each mark that was dim, made from that mark's exact totals before, at the
-  new percents, and with every free lamp at its max.
-- These three are proved provided that a higher dimmer never gives less light. That's floating point,
-  and is only tested.
-  - Just the marks that are out of reach stay dim, and no mark loses any light.
-  - No lamp that it raises could be 1% lower without a lit mark going dim.
-  - It exits with 1 if any mark is out of reach, and otherwise with 0.
-- Only tested: which lamps it chooses, against a plain version that moves 1% at a time; that the order
-  of lamps and trims doesn't change its answer; the words and numbers within a line, the order of the
-  trims and the last line's counts; and that its output reads back as a plot with the totals it stated.
+- It raises no lamp past its max. Wherever that isn't proved, it's checked as the program runs.
+- Just the marks that are out of reach stay dim, and no mark loses any light. †
+- No lamp that it raises could be 1% lower without a lit mark going dim. †
+- It exits with 1 if any mark is out of reach, and otherwise with 0. †
+- For each cue that was asked for, it prints a trim for just the lamps that it raised. Then it prints a
+  line for each mark that was dim, made from that mark's exact totals: before, after, and with every
+  free lamp at its max.
+- Only tested: that nothing follows those lines but the count of dim marks, and that the output reads
+  back as a plot with the totals it stated. So are which lamps it chooses, the order in which it prints
+  them, and that the order of a plot's lamps and trims doesn't change its answer.
 
-**Drawing** is only tested, except that a character is `+` or `#` exactly when the total that it's
-given is lit and at the level, and that the room reserved for a tag never overlaps another tag's, or
-anything that was set aside. That leaves where the cells lie, the marks on a plan, that every cross and
-the heading are set aside, which place a tag takes and that it keeps to it, and a picture's colors,
-stripes, labels and file, including that brightening moves no stripe.
+**Drawing**
 
-Other overflow, and indexes, are checked as it runs where the compiler couldn't rule them out. Tests
+- A terminal plan's character for a total is `+` or `#` exactly when that total is above 0 and at least
+  the level.
+- The room that's reserved for a tag never overlaps another tag's, or anything that was set aside.
+- Only tested: everything else. That includes where cells and marks are drawn, that a tag keeps to its
+  room, and that every cross and the heading are set aside. It also includes a picture's colors,
+  stripes, labels and file, and that brightening moves no stripe.
+
+Where the compiler couldn't rule out an overflow or a bad index, it's checked as the program runs. Tests
 try the corners of the largest hall, and a million of the strongest lamps.
 
-On four cores, 1,000 lamps and 1,000 marks take 0.25 s with a picture of the usual size, and 7 s and
-260 MB with the largest. Relighting them takes 0.2 s, even if every lamp reaches every mark.
+## Speed
+
+On four cores, 1,000 narrow lamps and 1,000 marks take 0.25 s with a picture of the usual size, and 7 s
+and 260 MB with the largest. Wider lamps take longer: if each covers the whole stage, those times are
+about 4 s and 100 s. Relighting them takes under half a second, even if every lamp reaches every mark.
