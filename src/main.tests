@@ -945,3 +945,40 @@ test "max=100 changes no answer" with scenarios {
     }
   })
 }
+
+// At full, this lamp gives the mark 250 lux.
+const small_hall = """
+  stage width=8 depth=6
+  mark a at=0,3
+  lamp k at=0,3,5.6 aim=a beam=20 candela=4000
+  """
+
+test "a relight that's added after a comment with no line ending keeps its first trim"
+    with scenarios {
+  proposal = """
+
+    trim c k at=80 # was 20
+    # c: a goes from 50.000 lux to 200.000 lux
+    # dim marks: 1 before, 0 after
+
+    """
+  with_tool(() => {
+    write_file("hall", small_hall)
+    write_file("show", "cue c level=200\non k at=20\n")
+    write_file("trims", "# Town hall")
+    result = run_command("hall show trims --relight")
+    write_file("trims", "# Town hall{result.stdout}")
+    expect run_command("hall show trims --brief").stdout.contains("A  a    200.000 lux\n")
+    expect result == CommandResult { stdout: proposal }
+  })
+}
+
+test "a relight that raises nothing starts with an empty line too" with scenarios {
+  with_tool(() => {
+    write_file("hall", small_hall)
+    write_file("show", "cue c level=200\non k at=20\n")
+    write_file("trims", "trim c k at=90")
+    expect run_command("hall show trims --relight")
+      == CommandResult { stdout: "\n# dim marks: 0 before, 0 after\n" }
+  })
+}
