@@ -982,3 +982,47 @@ test "a relight that raises nothing starts with an empty line too" with scenario
       == CommandResult { stdout: "\n# dim marks: 0 before, 0 after\n" }
   })
 }
+
+const last_lines: List<Text> = [
+  "",
+  "# Town hall",
+  "#",
+  "mark late at=0,1",
+  "lamp late at=0,1,5 aim=m0 beam=9 candela=1",
+  "cue late level=1",
+  "marks m0",
+  "trim one a at=5",
+  "trim one a at=5 # was 1",
+]
+
+const line_endings: List<Text> = [
+  "",
+  " ",
+  "\t",
+  "\n",
+  "\r",
+  "\r\n",
+  "\u{b}",
+  "\u{c}",
+  "\u{85}",
+  "\u{2028}",
+  "\u{2029}",
+]
+
+test "however a file ends, a relight that's added to it does just what it says" (
+  seed: u32,
+  ending: u8,
+) with scenarios {
+  tour = samples.Tour(seed)
+  on_tour(() => {
+    for line in last_lines {
+      last = line.replace(" a ", " {tour.plot().lamps[0].name} ")
+      text = "{tour.text()}{last}{line_endings[ending % line_endings.size]}"
+      write_file("tour", text)
+      output = run_command("tour --relight").stdout
+      before = reader.plot_of(statements_of("tour", text))
+      after = reader.plot_of(statements_of("tour", text + output))
+      expect output.trim() == differences(before, after).trim()
+    }
+  })
+}
