@@ -17,7 +17,8 @@ None.
 9. With `--out`, a run that gives a verdict has saved a fresh picture of each cue that it reported,
    and of no other.
 10. Adding a relight's output to the plot gives exactly the totals that it stated, and leaves dim just
-    the marks that were out of reach.
+    the marks that were out of reach. That includes adding it to the end of a file whose last line is
+    unfinished.
 11. A relight only raises free lamps, and none that it raises could be 1% lower without a mark going
     dim.
 12. The order of lamps and trims never changes an answer.

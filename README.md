@@ -89,7 +89,7 @@ A hall can keep its own dimmer settings, so the show that travels needn't change
 
        tmp/pools examples/town-hall.plot examples/show.plot --relight > tmp/town-hall-trims.plot
 
-   That file now has:
+   That file now has an empty line, and then:
 
        trim market front-right at=96 # was 90
        # market: door goes from 284.101 lux to 303.041 lux
@@ -106,7 +106,8 @@ A hall can keep its own dimmer settings, so the show that travels needn't change
    your own, or refocus one, and relight again.
 
 A relight prints only new trims. So if the hall's trims are on its command line, add to that file with
-`>>`, or save to another. With `>`, the shell would empty it before it's read. To bring a trimmed lamp
+`>>`, or save to another. With `>`, the shell would empty it before it's read. The output always begins
+with an empty line, so `>>` is safe even if the file's last line has no ending. To bring a trimmed lamp
 down, edit or delete its higher trims.
 
 A relight only raises *free* lamps, which are above 0% and aren't held. It never raises one past its

@@ -509,6 +509,7 @@ test "a trim of an unknown cue is refused, whichever cues were asked for" with s
 
 test "a relight prints trims that light the show once they're added to it" with scenarios {
   proposal = """
+
     trim day spot at=35 # was 20
     # day: ann goes from 120.000 lux to 150.000 lux
     # dim marks: 1 before, 0 after
@@ -533,7 +534,7 @@ test "a relight prints trims that light the show once they're added to it" with 
     expect run_command("hall show trims --brief") == CommandResult { stdout: relit }
     for arguments in ["hall show trims", "hall show --cue dusk"] {
       expect run_command("{arguments} --relight")
-        == CommandResult { stdout: "# dim marks: 0 before, 0 after\n" }
+        == CommandResult { stdout: "\n# dim marks: 0 before, 0 after\n" }
     }
   })
 }
@@ -552,6 +553,7 @@ test "a relight raises the strongest lamp first, and of two that tie, the first 
       on west east top at=99
     """
   expected = """
+
     trim solo east at=60 # was 10
     trim solo top at=100 # was 10
     # solo: bo goes from 40.000 lux to 270.000 lux
@@ -579,6 +581,7 @@ test "a relight takes back the raises that later ones made needless" with scenar
       marks cy bo
     """
   expected = """
+
     trim duet spot at=36 # was 20
     trim duet wash at=80 # was 20
     # duet: ann goes from 72.000 lux to 200.000 lux
@@ -613,6 +616,7 @@ test "a relight leaves lamps that are held or off, and says what's out of reach"
       marks ann bo cy
     """
   expected = """
+
     trim vigil spot at=59 # was 10
     # vigil: bo stays dim at 50.000 lux, and can reach only 50.000 lux
     # vigil: ann goes from 52.000 lux to 150.000 lux
@@ -661,7 +665,7 @@ fn readings_in(plot: Plot, cue: Cue) -> List<meter.Reading> {
 
 // What a relight should have printed, going by the plot before and after its output was added.
 fn differences(before: Plot, after: Plot) -> Text {
-  var text = "", dim_before = 0, dim_after = 0
+  var text = "\n", dim_before = 0, dim_after = 0
   for i, cue in before.cues {
     (was, now) = (before.beams_in(cue), after.beams_in(after.cues[i]))
     for lamp in List.filled_by(was.size, n => n).sorted_by(n => was[n].lamp.name[..]) {
@@ -921,6 +925,7 @@ test "a relight raises no lamp past its max, and says what that leaves out of re
       on dead key fill at=10
     """
   expected = """
+
     trim both fill at=50 # was 10
     trim both key at=80 # was 10
     # both: a goes from 35.000 lux to 250.000 lux
@@ -1022,7 +1027,7 @@ test "however a file ends, a relight that's added to it does just what it says" 
       output = run_command("tour --relight").stdout
       before = reader.plot_of(statements_of("tour", text))
       after = reader.plot_of(statements_of("tour", text + output))
-      expect output.trim() == differences(before, after).trim()
+      expect output == differences(before, after)
     }
   })
 }

@@ -80,11 +80,13 @@ fn lamp_line(reach: Reach, width: Int) -> Text {
   "       {unicode.pad_end(reach.lamp, width)} {share}\n"
 }
 
-// Every line is a trim or a comment, so the whole text can be added to the plot.
+// The whole text can be added to any of the plot's files. Its first line is empty, which ends the
+// file's last line if that's unfinished, and every other line is a trim or a comment.
 pub fn proposal(relights: [Relight]) -> Text {
-  claim relights.flat_map(relight => relight_lines(relight).bytes).is_prefix_of(result.bytes)
+  spec lines = relights.flat_map(relight => relight_lines(relight).bytes)
+  claim ("\n".bytes + lines).is_prefix_of(result.bytes)
 
-  var text = ""
+  var text = "\n"
   for relight in relights { text.add(relight_lines(relight)) }
 
   before = relights.sum(relight => relight.outcomes.size)
