@@ -1031,3 +1031,69 @@ test "however a file ends, a relight that's added to it does just what it says" 
     }
   })
 }
+
+test "a report says that a trim lights a lamp that its cue has dropped" with scenarios {
+  expected = """
+    Cue c: 0 of 1 mark below 200 lux
+      A  a    200.000 lux
+      Trimmed: k is set to 80% in place of 0%
+
+    """
+  with_tool(() => {
+    write_file("hall", small_hall)
+    write_file("show", "cue c level=200\n")
+    write_file("trims", "trim c k at=80 # was 20\n")
+    expect run_command("hall show trims --brief") == CommandResult { stdout: expected }
+  })
+}
+
+test "trimmed lamps are listed by name and as written, unless their trims change nothing"
+    with scenarios {
+  rig = """
+    stage width=7.6 depth=0.2
+    mark a at=0,0.1
+    lamp l2 at=0,0.1,5.6 aim=a beam=20 candela=4000 max=50
+    lamp l10 at=0,0.1,5.6 aim=a beam=20 candela=1600
+    lamp Z at=0,9,5.6 aim=0,9,0 beam=20 candela=1600
+    cue one level=200
+      on l2 at=60
+      on l10
+    cue two level=100
+      on l2 at=50
+    """
+  trims = """
+    trim one l2 at=95
+    trim one l2 at=60
+    trim one l10 at=0
+    trim one Z at=10
+    trim two l2 at=50
+    trim two l2 at=30
+    trim two l10 at=0
+    """
+  expected = """
+    Cue one: 1 of 1 mark below 200 lux
+      +----------------------------------------------------------------------------+
+      |                               ::::::!A!:::::                               |
+      +----------------------------------------------------------------------------+
+      blank: no light   . :  below the level   + #  at it or above   !A!  a dim mark
+      A  a    125.000 lux  DIM, 75.000 lux short
+           l2  gives 125.000 lux at its max of 50%
+           l10 is off, and would give 100.000 lux at full
+      Trimmed: Z is set to 10% in place of 0%
+      Trimmed: l10 is set to 0% in place of 100%
+      Trimmed: l2 is set to 95% in place of 60%
+
+    Cue two: 0 of 1 mark below 100 lux
+      +----------------------------------------------------------------------------+
+      |                               ++++++(A)+++++                               |
+      +----------------------------------------------------------------------------+
+      blank: no light   . :  below the level   + #  at it or above   !A!  a dim mark
+      A  a    125.000 lux
+
+    """
+  with_tool(() => {
+    write_file("rig", rig)
+    write_file("trims", trims)
+    expect run_command("rig trims") == CommandResult { exit_code: 1, stdout: expected }
+  })
+}
