@@ -1097,3 +1097,41 @@ test "trimmed lamps are listed by name and as written, unless their trims change
     expect run_command("rig trims") == CommandResult { exit_code: 1, stdout: expected }
   })
 }
+
+// The percent that the last word of an `on` or a `trim` line gives.
+fn percent_on(line: Str) -> Int {
+  line.cut_last('=').1?.to_int() else panic("it ends with at=N")
+}
+
+// The lines that should end a cue's report, going by the tour's text and not by its plot.
+fn trim_notes(tour: samples.Tour, cue: Str) -> Text {
+  cue_lines = tour.show.split_text("cue ").first_where(part => part.starts_with("{cue} "))
+    else panic("the tour has this cue")
+
+  var notes = ""
+  for lamp in tour.plot().lamps.map(each => each.name).sorted() {
+    on = cue_lines.lines().first_where(line => line.starts_with("on {lamp} "))
+    own = on.map(line => percent_on(line)) else 0
+    trims = tour.trims.filter(line => line.starts_with("trim {cue} {lamp} "))
+    if trims.map(line => percent_on(line)).max() is some(highest) and highest != own {
+      notes.add("  Trimmed: {lamp} is set to {highest}% in place of {own}%\n")
+    }
+  }
+
+  notes
+}
+
+test "any report ends with the lamps whose settings its trims change, and calls no other trimmed" (
+  seed: u32,
+  is_brief: Bool,
+) with scenarios {
+  tour = samples.Tour(seed)
+  on_tour(() => {
+    write_file("tour", tour.text())
+    for cue in ["one", "two", "three"] {
+      output = run_command("tour --cue {cue}{if is_brief { " --brief" } else { "" }}").stdout
+      notes_start = output.find_bytes("  Trimmed") else output.size
+      expect output.starts_with("Cue {cue}") and output[notes_start..] == trim_notes(tour, cue)
+    }
+  })
+}
