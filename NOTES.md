@@ -24,6 +24,7 @@ None.
 12. The order of lamps and trims never changes an answer.
 13. No lamp gives a mark or a cell more light than it does at its max, whatever a cue or a trim says.
 14. A plot with no max below 100 gets the same answers as it would if lamps had no max.
+15. A report names every lamp whose setting a trim changes in that cue, and calls no other trimmed.
 
 ## Other rules
 - Settled by the owner: lamps that are off are listed under a dim mark, since they say what to bring
@@ -62,6 +63,8 @@ None.
   any order, and a `trim` among a cue's lines doesn't end that cue.
 - A `trim` has to spell its cue as the `cue` line does, in the same case. A mistake in a trim is
   refused even if its cue wasn't asked for.
+- A report calls a lamp trimmed even if it reaches no mark, or its max leaves its light the same.
+  Relights and pictures have no such lines.
 - A relight raises a lamp that a trim turned on, and leaves alone one that a trim turned off.
 - To a relight, a lamp's max stands in for full, as rules 10 and 13 need. It raises no lamp past its
   max, and goes by the light at each max to say what's out of reach and which lamp is strongest. It

@@ -102,6 +102,13 @@ A hall can keep its own dimmer settings, so the show that travels needn't change
 
        tmp/pools examples/town-hall.plot examples/show.plot tmp/town-hall-trims.plot --out tmp/plans
 
+   Each cue's report now ends with the lamps whose settings a trim changes, by name:
+
+       Trimmed: front-right is set to 96% in place of 90%
+
+   Those are the highest trim and the cue's own percent, both before any max. A lamp that the cue leaves
+   out counts as 0%. Trims still win when the show changes, so look here for any that are out of date.
+
 4. For a mark that stays dim, the report lists the lamps that reach it. Turn one on with a trim of
    your own, or refocus one, and relight again.
 

@@ -91,8 +91,9 @@ fn show_cue(plot: Plot, cue: Cue, gap: Str, options: Options) -> Bool {
       text_plan.draw(plot.stage, plot.beams_in(cue), cue.level, measured)
     }
 
-    io.printed()
-      == "{gap}{report.heading(cue, measured)}\n{plan}{report.mark_list(cue, measured)}".bytes
+    spec marks = report.mark_list(cue, measured)
+    spec trims = report.trim_list(plot.trims_in(cue))
+    io.printed() == "{gap}{report.heading(cue, measured)}\n{plan}{marks}{trims}".bytes
   }
 
   claim before picture.draw(stage, shown_beams, shown_cue, shown_readings, _) {
@@ -115,7 +116,9 @@ fn show_cue(plot: Plot, cue: Cue, gap: Str, options: Options) -> Bool {
   beams = plot.beams_in(cue)
   readings = meter.measure_all(beams, plot.marks_in(cue), cue.level)
   plan = if options.brief { "" } else { text_plan.draw(plot.stage, beams, cue.level, readings) }
-  io.write_stdout("{gap}{report.heading(cue, readings)}\n{plan}{report.mark_list(cue, readings)}")
+  marks = report.mark_list(cue, readings)
+  trims = report.trim_list(plot.trims_in(cue))
+  io.write_stdout("{gap}{report.heading(cue, readings)}\n{plan}{marks}{trims}")
 
   if options.out is some(folder) {
     look = Look { size: options.size, brighten: options.brighten }

@@ -459,9 +459,14 @@ test "a report shows each lamp at its highest trim, whether or not it's held" wi
       C  cy      64.000 lux  DIM, 86.000 lux short
            wash gives 64.000 lux at 40%, and would give 160.000 lux at full
            side is off, and would give 125.000 lux at full
+      Trimmed: side is set to 0% in place of 100%
+      Trimmed: spot is set to 60% in place of 20%
+      Trimmed: wash is set to 40% in place of 50%
 
     Cue dusk: 0 of 1 mark below 100 lux
       A  bo    145.000 lux
+      Trimmed: side is set to 25% in place of 0%
+      Trimmed: spot is set to 25% in place of 0%
 
     """
   on_tour(() => {
@@ -470,6 +475,11 @@ test "a report shows each lamp at its highest trim, whether or not it's held" wi
     expect run_command("trims hall show --brief")
       == CommandResult { exit_code: 1, stdout: expected }
   })
+}
+
+fn without_lines(result: CommandResult, start: Str) -> CommandResult {
+  kept = result.stdout.split('\n').filter(line => not line.starts_with(start))
+  CommandResult { ..result, stdout: kept.join("\n") }
 }
 
 test "plans and pictures are just as if the cue had set its trims' percents" with scenarios {
@@ -486,7 +496,7 @@ test "plans and pictures are just as if the cue had set its trims' percents" wit
   on_tour(() => {
     write_file("trims", tour_trims)
     write_file("edited", edited)
-    expect run_command("hall show trims --size 200 --out a")
+    expect without_lines(run_command("hall show trims --size 200 --out a"), "  Trimmed: ")
       == run_command("hall edited --size 200 --out b")
     for name in ["cue-day.png", "cue-dusk.png"] {
       expect read_file_bytes("a/{name}") is some(bytes) and read_file_bytes("b/{name}") == bytes
@@ -520,6 +530,7 @@ test "a relight prints trims that light the show once they're added to it" with 
       A  ann    150.000 lux
       B  bo     205.000 lux
       C  cy     205.000 lux
+      Trimmed: spot is set to 35% in place of 20%
 
     Cue dusk: 0 of 1 mark below 100 lux
       A  bo    125.000 lux
@@ -747,9 +758,11 @@ test "a lamp runs no higher than its max, whether it's trimmed or held" with sce
   expected = """
     Cue up: 0 of 1 mark below 100 lux
       A  a    200.000 lux
+      Trimmed: key is set to 95% in place of 20%
 
     Cue down: 0 of 1 mark below 100 lux
       A  a    150.000 lux
+      Trimmed: key is set to 60% in place of 100%
 
     Cue held: 0 of 1 mark below 100 lux
       A  a    200.000 lux
@@ -772,10 +785,9 @@ test "a max that isn't a whole percent is refused" with scenarios {
   })
 }
 
-// What's left of a report without the lamps under its dim marks.
+// What's left of a report without the lamps under its dim marks, or those that are trimmed.
 fn without_lamp_lines(result: CommandResult) -> CommandResult {
-  kept = result.stdout.lines().filter(line => not line.starts_with("       "))
-  CommandResult { ..result, stdout: kept.join("\n") }
+  without_lines(without_lines(result, "       "), "  Trimmed: ")
 }
 
 test "totals, plans, pictures and exit codes are just as if the cue had set the max"

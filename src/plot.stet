@@ -24,10 +24,13 @@ pub data Cue {
   marks: Set<Size> = Set(),
 }
 
-// A lamp that's neither trimmed nor named by the cue is off.
-pub fn Cue.percent_of(self, lamp: Size) -> Percent {
-  @trims.get(lamp) else @percents.get(lamp) else 0
-}
+// A lamp that the cue doesn't name is off, unless it's trimmed.
+fn Cue.own_percent_of(self, lamp: Size) -> Percent { @percents.get(lamp) else 0 }
+
+pub fn Cue.percent_of(self, lamp: Size) -> Percent { @trims.get(lamp) else @own_percent_of(lamp) }
+
+// A lamp's percent with a trim, and what it was without it.
+pub data Trim { lamp: Text, was: Percent, percent: Percent }
 
 pub data Plot { stage: Stage, marks: List<Mark>, lamps: List<Lamp>, cues: List<Cue> }
 
@@ -50,6 +53,31 @@ pub fn Plot.beams_in(self, cue: Cue) -> List<Beam> {
   }
 
   List.filled_by(@lamps.size, i => @lamps[i].set_to(cue.percent_of(i)))
+}
+
+// The trims that change a lamp's setting in the cue, by name. The percents are before any max.
+pub fn Plot.trims_in(self, cue: Cue) -> List<Trim> {
+  // No lamp is set to anything but the cue's own percent without being listed.
+  claim every i, lamp in @lamps {
+    own = cue.percents.get(i) else 0
+    cue.percent_of(i) == own
+      or result.has(Trim { lamp: lamp.name, was: own, percent: cue.percent_of(i) })
+  }
+
+  // No other lamp is listed.
+  claim every trim in result {
+    trim.percent != trim.was and any i, lamp in @lamps {
+      trim == Trim { lamp: lamp.name, was: cue.percents.get(i) else 0, percent: cue.percent_of(i) }
+    }
+  }
+
+  var trims = List<Trim>()
+  for lamp, percent in cue.trims {
+    was = cue.own_percent_of(lamp)
+    if percent != was { trims.push(Trim { lamp: @lamps[lamp].name, was, percent }) }
+  }
+
+  trims.sorted_by(trim => trim.lamp[..])
 }
 
 // The marks that a cue names, or all of them if it names none.

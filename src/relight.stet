@@ -1,9 +1,7 @@
 // What a relight proposes for a cue, and what becomes of the marks that were dim.
 import ./dimmers { all_rise, total_of }
-import ./light { Beam, Percent, total_at }
-import ./plot { Cue, Mark, Plot }
-
-pub data Trim { lamp: Text, was: Percent, percent: Percent }
+import ./light { Beam, total_at }
+import ./plot { Cue, Mark, Plot, Trim }
 
 // The totals of a mark that was dim: before, with the new trims, and with free lamps at their max.
 pub data Outcome { mark: Text, before: Int, after: Int, at_max: Int, stays_dim: Bool }

@@ -1,8 +1,8 @@
 // Words a cue's readings for the terminal, and a relight as lines of a plot.
 import unicode
 import ./meter { Reach, Reading }
-import ./plot { Cue }
-import ./relight { Outcome, Relight, Trim }
+import ./plot { Cue, Trim }
+import ./relight { Outcome, Relight }
 import ./statement { Number, shown }
 
 pub fn heading(cue: Cue, readings: [Reading]) -> Text {
@@ -78,6 +78,19 @@ fn lamp_line(reach: Reach, width: Int) -> Text {
   }
 
   "       {unicode.pad_end(reach.lamp, width)} {share}\n"
+}
+
+pub fn trim_list(trims: [Trim]) -> Text {
+  // Each trim has one line, and there's no other.
+  claim result.bytes == trims.flat_map(trim => trim_note(trim).bytes)
+
+  var text = ""
+  for trim in trims { text.add(trim_note(trim)) }
+  text
+}
+
+fn trim_note(trim: Trim) -> Text {
+  "  Trimmed: {trim.lamp} is set to {trim.percent}% in place of {trim.was}%\n"
 }
 
 // The whole text can be added to any of the plot's files. Its first line is empty, which ends the

@@ -28,12 +28,15 @@ cmp lamps.trims reversed.trims
 out_of_reach=$(grep -c 'stays dim' lamps.trims)
 [ "$(tail -n 1 lamps.trims)" = "# dim marks: 1000 before, $out_of_reach after" ]
 
-# With the trims, each mark has the total that was stated, and is dim only if that was stated.
+# With the trims, each mark has the total that was stated, and is dim only if that was stated. The
+# report names just the lamps that were raised.
 expect_as_stated() {
   expect_dim "$1" show "$1.trims" --brief > report
   awk '$4 == "goes" { print $3, $9, "" } $4 == "stays" { print $3, $7, "DIM," }' "$1.trims" > stated
-  awk '/^  [A-Z]/ { print $2, $3, $5 }' report > measured
+  awk '/^  [A-Z]+ / { print $2, $3, $5 }' report > measured
   cmp stated measured
+  awk -F '[ =]' '$1 == "trim" { print "  Trimmed:", $3, "is set to", $5 "% in place of 1%" }' "$1.trims" > raised
+  grep Trimmed report | cmp raised -
 }
 
 expect_as_stated lamps
