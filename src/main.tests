@@ -1147,3 +1147,11 @@ test "any report ends with the lamps whose settings its trims change, and calls 
     }
   })
 }
+
+test "a dim band that no mark stands in doesn't change the verdict" with scenarios {
+  with_tool(() => {
+    write_file("band", samples.band)
+    expect run_command("band --brief --out plans")
+      == CommandResult { stdout: "Cue c: 0 of 1 mark below 200 lux\n  A  a   1329.514 lux\n" }
+  })
+}

@@ -411,3 +411,25 @@ test "a picture of the usual size has thicker lines, in the right places" {
     }
   }
 }
+
+// Whether one of the primaries differs by half its range.
+fn stands_out(color: Color, other: Color) -> Bool {
+  [(color.red, other.red), (color.green, other.green), (color.blue, other.blue)].any(
+    ((a, b)) => (Int(a) - b).abs() >= 128
+  )
+}
+
+test "a dim band that lies between two stripes is outlined on both sides" {
+  plot = reader.plot_of(statements_of("f", samples.band))
+  (canvas, grid) = (picture_of(samples.band), layout_of(plot.stage, 1200).grid)
+  for y in 0..grid.rows {
+    totals = raster.light_row(plot.beams_in(plot.cues[0]), grid.row(y)).totals
+    first = totals.find_where(total => total < 200_000) else panic("the band crosses every row")
+    last = totals.find_last_where(total => total < 200_000) else panic("it has a first cell")
+    for x in [first, last] {
+      color = canvas.color_at(60 + x, 60 + y)
+      expect stands_out(color, canvas.color_at(60 + x - 1, 60 + y))
+      expect stands_out(color, canvas.color_at(60 + x + 1, 60 + y))
+    }
+  }
+}

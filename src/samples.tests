@@ -71,6 +71,17 @@ pub const queue = """
     on down up fill
   """
 
+// Two shutters leave a dim band, 8 cm wide, that runs across the stage at the stripes' own angle.
+pub const band = """
+  stage width=10 depth=6.5
+  mark a at=-3,3
+  lamp w at=0.05,3,5.6 aim=0.05,3,0 beam=140 candela=30000 right=-0.6,45
+  lamp e at=0.05,3,5.6 aim=0.05,3,0 beam=140 candela=30000 left=-0.6,45
+  lamp fill at=0,3,20 aim=0,3,0 beam=90 candela=50000
+  cue c level=200
+    on w e fill
+  """
+
 // A small show for a relight. Its lamps and marks share a few positions, so lamps often tie, and
 // its weakest lamps give so little that rounding hides a step of the dimmer. In half of the tours,
 // lamps have a max, which may be below, at or above what a cue or a trim sets.
