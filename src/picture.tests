@@ -1,3 +1,4 @@
+import ./cone { Shutter }
 import ./light { Focus, Lamp, total_at }
 import ./meter
 import ./plot { Mark }
@@ -430,6 +431,78 @@ test "a dim band that lies between two stripes is outlined on both sides" {
       color = canvas.color_at(60 + x, 60 + y)
       expect stands_out(color, canvas.color_at(60 + x - 1, 60 + y))
       expect stands_out(color, canvas.color_at(60 + x + 1, 60 + y))
+    }
+  }
+}
+
+// The cells of a grid that are directly above, below, left or right of one.
+fn cells_beside(grid: Grid, x: Int, y: Int) -> List<(Int, Int)> {
+  [(x, y - 1), (x, y + 1), (x - 1, y), (x + 1, y)].filter(
+    ((column, row)) => 0 <= column < grid.columns and 0 <= row < grid.rows
+  )
+}
+
+table Primary | value: u8 {
+  full        | 255
+  half        | 128
+  off         | 0
+}
+
+// A few lamps, and a wash of a strong color that a shutter cuts at any angle.
+data Scene {
+  rig: Rig,
+  red: Primary,
+  green: Primary,
+  blue: Primary,
+  turn: Int where -180 <= it <= 180,
+  level_cell: (u8, u8),
+}
+
+fn Scene.beams(self) -> List<Beam> {
+  wash = Focus {
+    position: Point { x: 0, y: 300, z: 2000 },
+    aim: Point { x: 0, y: 300, z: 0 },
+    angle: 120.0,
+    shutters: [Shutter { side: :left, cut: 5.0, turn: F64(@turn) }],
+    candela: 20_000,
+    color: Color { red: @red.value, green: @green.value, blue: @blue.value },
+  }
+
+  @rig.map(sample => sample.beam()) + [Beam { lamp: Lamp("wash", wash), percent: 100 }]
+}
+
+test "on any light, an outline parts what's dim from what's lit, and covers nothing else" (
+  scene: Scene,
+  brighten: Stops,
+) {
+  (stage, beams) = (Stage { width: 6000, depth: 600, face: 0 }, scene.beams())
+  Layout { grid, left, top, .. } = layout_of(stage, 200)
+  rows = List.filled_by(grid.rows, y => raster.light_row(beams, grid.row(y)))
+
+  // One cell is just at the level, or a millilux short of it.
+  total = rows[scene.level_cell.1 % grid.rows].totals[scene.level_cell.0 % grid.columns]
+  level = min(total + each(0, 1), 1_000_000_000)
+  canvas = draw(stage, beams, Cue { name: "one", level }, [], Look { size: 200, brighten })
+
+  gain = gain_of(level, brighten)
+  plain = List.filled_by(grid.rows, y => List.filled_by(grid.columns, x => {
+    if rows[y].totals[x] < level and (x + y) % 12 < 2 {
+      if (x + y) % 12 == 0 { hatching } else { black }
+    } else {
+      (red, green, blue) = (rows[y].red[x], rows[y].green[x], rows[y].blue[x])
+      Color { red: tone(red, gain), green: tone(green, gain), blue: tone(blue, gain) }
+    }
+  }))
+
+  for y in 0..grid.rows {
+    for x in 0..grid.columns {
+      (shown, beside) = (canvas.color_at(left + x, top + y), cells_beside(grid, x, y))
+      if rows[y].totals[x] < level and beside.any(((i, j)) => rows[j].totals[i] >= level) {
+        expect stands_out(shown, plain[y][x])
+        expect beside.all(((i, j)) => stands_out(shown, plain[j][i]))
+      } else {
+        expect shown == plain[y][x]
+      }
     }
   }
 }
