@@ -25,6 +25,8 @@ None.
 13. No lamp gives a mark or a cell more light than it does at its max, whatever a cue or a trim says.
 14. A plot with no max below 100 gets the same answers as it would if lamps had no max.
 15. A report names every lamp whose setting a trim changes in that cue, and calls no other trimmed.
+16. In a picture, an outline parts every dim area from the lit cells beside it, and covers no lit cell.
+    It shows on light of any color, and brightening never moves it.
 
 ## Other rules
 - Settled by the owner: lamps that are off are listed under a dim mark, since they say what to bring
@@ -83,5 +85,11 @@ None.
 - A tag under or above its cross is moved in from the picture's side. One beside its cross is level
   with it, and wholly inside the picture. A tag may cover a ruler. A heading or a tag that's wider
   than the picture is cut off.
+- A picture's outline is one cell wide at any size: just the dim cells that have a lit one directly
+  above, below, left or right. It goes over the stripes, and under crosses and tags. The stage's edge
+  isn't outlined, and a terminal plan has no outline.
+- Each cell of the outline is the first of yellow, magenta, blue, green, cyan and red that stands out,
+  in color and in lightness, from that cell and the four beside it. If none does, it's the one that
+  comes nearest. So brightening can change the outline's color.
 - A picture's cells are whole millimeters, so it can be smaller than `--size`. It replaces an older
   picture of the same cue, but never an input.

@@ -9,9 +9,12 @@ you asked for, with the lamps that reach them.
     tmp/pools examples/town-hall.plot examples/show.plot --cue tomb --out tmp/plans --brighten 2
 
 Plans are printed in the terminal, unless you pass `--brief`. `--out` also saves each in color, as
-`cue-NAME.png`, with stripes over whatever is below the level. `--size` sets the picture's pixels,
-and `--brighten` its exposure in stops. Each mark is a cross, with a tag of its name and lux under it,
-above it or beside it, wherever nothing covers the tag. A mark with no such place has just its cross.
+`cue-NAME.png`. `--size` sets the picture's pixels, and `--brighten` its exposure in stops. Whatever is
+below the level is striped, and it's outlined where it meets a lit area, so a band that falls between
+the stripes still shows. The outline is yellow, or another strong color where yellow wouldn't show.
+
+Each mark is a cross, with a tag of its name and lux under it, above it or beside it, wherever nothing
+covers the tag. A mark with no such place has just its cross.
 
 It exits with 0 if every mark is lit, 1 if any is dim, 2 for a mistake in the input, and 3 if it
 couldn't write its output.

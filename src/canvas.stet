@@ -21,6 +21,11 @@ pub fn Canvas.fill(edit self, left: Int, top: Int, width: Int, height: Int, colo
   }
 }
 
+pub fn Canvas.color_at(self, x: Int, y: Int) -> Color {
+  at = 3 * (y * @width + x)
+  Color { red: @pixels[at], green: @pixels[at + 1], blue: @pixels[at + 2] }
+}
+
 pub fn Canvas.png(self) -> List<u8> { png.encode(@width, @height, @pixels) }
 
 pub inline fn put_pixel(edit pixels: [u8], index: Int, color: Color) {

@@ -1,9 +1,11 @@
 // Draws a plan in color, with the audience at the bottom.
+import parallel
 import ./canvas { Canvas, put_pixel }
 import ./font
 import ./grid { Grid }
 import ./light { Beam, Color }
 import ./meter { Reading }
+import ./outline
 import ./plot { Cue, Level, Stage }
 import ./raster
 import ./report
@@ -116,9 +118,9 @@ fn draw_marks(edit canvas: Canvas, layout: Layout, readings: [Reading], heading:
   var obstacles: List<Patch> = [heading]
   for reading in readings.sorted_by(reading => reading.is_dim) {
     (x, y) = layout.pixel_at(reading.mark.point)
-    (outline, color) = if reading.is_dim { (ink, alarm) } else { (paper, ink) }
+    (edge, color) = if reading.is_dim { (ink, alarm) } else { (paper, ink) }
     for bar in bars_of_cross(x, y, 11 * scale, 4 * scale) {
-      fill(edit canvas, bar, outline)
+      fill(edit canvas, bar, edge)
       obstacles.push(bar)
     }
 
@@ -178,15 +180,16 @@ fn draw_light(layout: Layout, beams: [Beam], level: Level, brighten: Stops) -> C
 
   gain = gain_of(level, brighten)
   stride = 3 * width
-  canvas.pixels[top * stride..(top + grid.rows) * stride].parallel_chunks(
-    stride,
-    (start, edit line) => {
-      index = start / stride
-      lit = raster.light_row(beams, grid.row(index))
-      paint_row(lit, level, gain, index, scale, edit line[3 * left..3 * (left + grid.columns)])
-    },
-  )
+  edit lines = canvas.pixels[top * stride..(top + grid.rows) * stride]
+  var is_lit = List.filled(grid.rows, List<Bool>())
+  parallel.each_index(grid.rows, index => {
+    lit = raster.light_row(beams, grid.row(index))
+    edit line = lines.chunk(index, stride)
+    paint_row(lit, level, gain, index, scale, edit line[3 * left..3 * (left + grid.columns)])
+    is_lit[index] = lit.totals.map(total => total >= level)
+  })
 
+  outline.draw(edit canvas, left, top, is_lit)
   canvas
 }
 

@@ -6,9 +6,16 @@ import ./reader
 import ./samples { Sample }
 import ./statement { statements_of }
 
-fn Canvas.color_at(self, x: Int, y: Int) -> Color {
-  at = 3 * (y * @width + x)
-  Color { red: @pixels[at], green: @pixels[at + 1], blue: @pixels[at + 2] }
+// The cells of a grid that are directly above, below, left or right of one.
+fn cells_beside(grid: Grid, x: Int, y: Int) -> List<(Int, Int)> {
+  [(x, y - 1), (x, y + 1), (x - 1, y), (x + 1, y)].filter(
+    ((column, row)) => 0 <= column < grid.columns and 0 <= row < grid.rows
+  )
+}
+
+fn is_outlined(beams: [Beam], level: Level, grid: Grid, x: Int, y: Int) -> Bool {
+  total_at(beams, grid.row(y).point(x)) < level
+    and cells_beside(grid, x, y).any(((i, j)) => total_at(beams, grid.row(j).point(i)) >= level)
 }
 
 test "however bright the picture, stripes mark what's dim, and darkness stays black" (
@@ -21,6 +28,7 @@ test "however bright the picture, stripes mark what's dim, and darkness stays bl
   layout = layout_of(stage, 200)
   for y in 0..layout.grid.rows {
     for x in 0..layout.grid.columns {
+      if is_outlined(beams, cue.level, layout.grid, x, y) { continue }
       total = total_at(beams, layout.grid.row(y).point(x))
       color = canvas.color_at(layout.left + x, layout.top + y)
       if (x + y) % 12 < 2 and total < cue.level {
@@ -70,7 +78,7 @@ fn plain_tone(millilux: Int, level: Int, brighten: Int) -> F64 {
 
 type Rig = List<Sample> where it.size <= 3
 
-test "each pixel that isn't striped shows the red, green and blue that fall there" (
+test "each pixel that isn't striped or outlined shows the red, green and blue that fall there" (
   rig: Rig,
   brighten: Stops,
 ) {
@@ -92,6 +100,7 @@ test "each pixel that isn't striped shows the red, green and blue that fall ther
     for x in 0..200 {
       point = Point { x: -2985 + 30 * x, y: 105 - 30 * y, z: 500 }
       if (x + y) % 12 < 2 and total_at(beams, point) < level { continue }
+      if is_outlined(beams, level, layout_of(stage, 200).grid, x, y) { continue }
       shown = canvas.color_at(130 + x, 30 + y)
       for (channel, millilux) in [
         (shown.red, beams.sum(beam => beam.light_through(beam.lamp.filter.red, point))),
@@ -407,6 +416,8 @@ test "a picture of the usual size has thicker lines, in the right places" {
     color = canvas.color_at(60 + x, 60 + 50)
     if 380 <= x < 420 {
       expect color.green > 250
+    } else if x is 379 | 420 {
+      expect color == Color { red: 255, green: 0, blue: 255 }
     } else {
       expect color == if (x + 50) % 24 < 2 { hatching } else { black }
     }
@@ -433,13 +444,6 @@ test "a dim band that lies between two stripes is outlined on both sides" {
       expect stands_out(color, canvas.color_at(60 + x + 1, 60 + y))
     }
   }
-}
-
-// The cells of a grid that are directly above, below, left or right of one.
-fn cells_beside(grid: Grid, x: Int, y: Int) -> List<(Int, Int)> {
-  [(x, y - 1), (x, y + 1), (x - 1, y), (x + 1, y)].filter(
-    ((column, row)) => 0 <= column < grid.columns and 0 <= row < grid.rows
-  )
 }
 
 table Primary | value: u8 {
