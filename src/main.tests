@@ -1155,3 +1155,47 @@ test "a dim band that no mark stands in doesn't change the verdict" with scenari
       == CommandResult { stdout: "Cue c: 0 of 1 mark below 200 lux\n  A  a   1329.514 lux\n" }
   })
 }
+
+test "a lamp under the stage is refused, even if no cue uses it" with scenarios {
+  rig = """
+    lamp k at=0,3,5.6 aim=a beam=20 candela=4000
+    lamp spare at=4,0,-0.001 aim=a beam=20 candela=4000
+    """
+  with_tool(() => {
+    write_file("hall", small_hall.replace("at=0,3,5.6", "at=0,3,-2.4"))
+    write_file("show", "cue c level=200\non k\n")
+    for options in ["--brief", "--out plans", "--relight"] {
+      expect run_command("hall show {options}")
+        == refused("hall:3: the lamp 'k' is under the floor")
+    }
+
+    write_file("hall", rig)
+    write_file("show", "stage width=8 depth=6\nmark a at=0,3\ncue c level=200\non k\n")
+    expect run_command("hall show --brief")
+      == refused("hall:2: the lamp 'spare' is under the floor")
+    expect files_besides(["hall", "show"]) == []
+  })
+}
+
+test "a lamp may stand on the floor, or lower in a pit, and the floor casts no shadow"
+    with scenarios {
+  rig = """
+    stage width=8 depth=6
+    mark a at=0,3
+    lamp foot at=0,3,0 aim=a beam=20 candela=256
+    lamp pit at=0,-1,-1.4 aim=a beam=20 candela=2500
+    cue c level=250
+      on foot pit
+    """
+  expected = """
+    Cue c: 1 of 1 mark below 250 lux
+      A  a    200.000 lux  DIM, 50.000 lux short
+           foot gives 100.000 lux at full
+           pit  gives 100.000 lux at full
+
+    """
+  with_tool(() => {
+    write_file("rig", rig)
+    expect run_command("rig --brief") == CommandResult { exit_code: 1, stdout: expected }
+  })
+}
