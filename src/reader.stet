@@ -53,6 +53,10 @@ spec fn is_line_of(statement: Statement, lamp: Lamp) -> Bool {
     }
 }
 
+spec fn is_clear_of_floor(point: Point, stage: Stage) -> Bool {
+  point.z >= 0 or not (-stage.width <= 2 * point.x <= stage.width and 0 <= point.y <= stage.depth)
+}
+
 spec fn is_trim_at(statement: Statement, percent: Int) -> Bool {
   statement.keyword is :trim and statement.setting("at") is some(text) and text.to_int() == percent
 }
@@ -92,6 +96,11 @@ pub fn plot_of(statements: [Statement]) -> Plot {
 
   // Each lamp has the name and the max that its line gives it.
   claim if succeeds { keep_maxes(result.lamps, statements, statements.size) }
+
+  // No lamp is below any part of the stage.
+  claim if succeeds {
+    every lamp in result.lamps { is_clear_of_floor(lamp.cone.apex, result.stage) }
+  }
 
   // A cue with no `marks` line names none, and so checks them all.
   claim if succeeds { need_marks_lines(result.cues, statements, statements.size) }

@@ -202,6 +202,31 @@ test "any stage reads back, with its marks at face height" (
   expect found.stage == Stage { width, depth, face } and found.marks == [Mark { name: "m", point }]
 }
 
+test "on any stage, a lamp is refused just if it's below the floor and within the edges" (
+  width: plot.StageLength,
+  depth: plot.StageLength,
+  drop: Face,
+) {
+  side = width / 2
+  for x in [-side - 1, -side, 0, side, side + 1] {
+    for y in [-1, 0, depth / 2, depth, depth + 1] {
+      for z in [-1 - drop, -1, 0, 1] {
+        text = """
+          lamp l at={written(Point { x, y, z })} aim=m beam=9 candela=1
+          stage width={meters(width)} depth={meters(depth)}
+          mark m at=0,0
+          cue c level=1
+          """
+        if z < 0 and x.abs() <= side and 0 <= y <= depth {
+          expect read(text) fails Mistake { problem: "the lamp 'l' is under the floor", .. }
+        } else {
+          expect read(text).lamps[0].cone.apex == Point { x, y, z }
+        }
+      }
+    }
+  }
+}
+
 // Angles are in thousandths of a degree.
 data WrittenShutter {
   cut: Int where -90_000 <= it <= 90_000,
