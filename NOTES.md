@@ -27,6 +27,7 @@ None.
 15. A report names every lamp whose setting a trim changes in that cue, and calls no other trimmed.
 16. In a picture, an outline parts every dim area from the lit cells beside it, and covers no lit cell.
     It shows on light of any color, and brightening never moves it.
+17. No plot is accepted with a lamp under the stage's floor.
 
 ## Other rules
 - Settled by the owner: lamps that are off are listed under a dim mark, since they say what to bring

@@ -57,6 +57,10 @@ stage's front edge, and Z up from the floor. `face` is 1.6 unless you set it. A 
 | `max=PERCENT` | Optional. The highest that it can run, a whole number from 0 to 100. It's 100 if left out |
 | `top=`, `bottom=`, `left=`, `right=` | Optional shutters, as seen from behind the lamp. `top=8` cuts 8° above the axis, `top=-2` goes 2° past it, and `top=8,15` also turns the blade 15° clockwise |
 
+A lamp whose Z is below 0 is refused as under the floor if its X and Y are on the stage, edges included,
+even if no cue uses it. One at Z=0 is fine, and so is a lower one off the stage, as in an orchestra pit.
+The floor casts no shadow for such a lamp, so its light reaches a face even through the stage.
+
 A lamp gives candela × dimmer × filter × fade ÷ distance² lux, rounded once to a millilux. A mark counts
 light from every direction, backlight included, so one that's lit only from behind can pass.
 

@@ -212,6 +212,7 @@ pub fn plot_of(statements: [Statement]) -> Plot {
     invariant lead_to(lamp_names, lamps.map(lamp => lamp.name))
     invariant lamps.size == statements[..at].count(each => each.keyword is :lamp)
     invariant keep_maxes(lamps, statements, at)
+    invariant every lamp in lamps { is_clear_of_floor(lamp.cone.apex, stage) }
 
     if statement.keyword is not :lamp { continue }
     if lamps.size == max_lamps {
@@ -219,7 +220,7 @@ pub fn plot_of(statements: [Statement]) -> Plot {
     }
 
     lamp_names.add(statement.only_name(), statement)
-    lamps.push(Lamp(statement.only_name(), focus_of(statement, marks, mark_names)))
+    lamps.push(lamp_of(statement, stage, marks, mark_names))
   }
 
   var cues = cues_of(statements, lamp_names, mark_names)
@@ -247,10 +248,15 @@ fn stage_of(statements: [Statement]) -> Stage {
   }
 }
 
+// The stage's edges are on it.
+fn is_on_stage(x: Coordinate, y: Coordinate, stage: Stage) -> Bool {
+  2 * x.abs() <= stage.width and 0 <= y <= stage.depth
+}
+
 fn mark_of(statement: Statement, stage: Stage) -> Mark {
   statement.allow(["at"])
   [x, y] = coordinates(statement, "at") else fail statement.mistake("a mark needs at=X,Y")
-  if 2 * x.abs() > stage.width or y < 0 or y > stage.depth {
+  if not is_on_stage(x, y, stage) {
     fail statement.mistake("the mark '{statement.only_name()}' is off the stage")
   }
 
@@ -270,6 +276,20 @@ fn coordinates(statement: Statement, key: Str) -> List<Coordinate> {
 fn point_of(statement: Statement, key: Str) -> Point {
   [x, y, z] = coordinates(statement, key) else fail statement.mistake("a lamp needs {key}=X,Y,Z")
   Point { x, y, z }
+}
+
+fn lamp_of(statement: Statement, stage: Stage, marks: [Mark], mark_names: Names) -> Lamp {
+  claim if succeeds {
+    is_line_of(statement, result) and is_clear_of_floor(result.cone.apex, stage)
+  }
+
+  (name, focus) = (statement.only_name(), focus_of(statement, marks, mark_names))
+  Point { x, y, z } = focus.position
+  if z < 0 and is_on_stage(x, y, stage) {
+    fail statement.mistake("the lamp '{name}' is under the floor")
+  }
+
+  Lamp(name, focus)
 }
 
 fn focus_of(statement: Statement, marks: [Mark], mark_names: Names) -> Focus {

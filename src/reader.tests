@@ -244,7 +244,7 @@ data WrittenLamp {
   max: light.Percent,
 } where position != aim
 
-test "any lamp reads back" (lamp: WrittenLamp) {
+test "any lamp reads back, unless it's under the floor" (lamp: WrittenLamp) {
   WrittenLamp { position, aim, angle, candela, color, .. } = lamp
   soft = angle * lamp.soft_percent / 200
   var line = "lamp l at={written(position)} aim={written(aim)} beam={Number.units(angle)}"
@@ -269,7 +269,11 @@ test "any lamp reads back" (lamp: WrittenLamp) {
     max: lamp.max,
   }
 
-  expect read(with_line("lamp", line)).lamps == [Lamp("l", focus)]
+  if position.z < 0 and position.x.abs() <= 200_000 and 0 <= position.y <= 400_000 {
+    expect problem_with("lamp", line) == "the lamp 'l' is under the floor"
+  } else {
+    expect read(with_line("lamp", line)).lamps == [Lamp("l", focus)]
+  }
 }
 
 test "any level and percent read back" (level: plot.Level, percent: light.Percent) {
