@@ -219,14 +219,17 @@ test "actors who stand close together each get their own reading" with scenarios
       C  cy    1000.000 lux
 
     """
+  neighbors = "Cue c: 0 of 2 marks below 400 lux\n  A  5    643.639 lux\n  B  6    664.158 lux\n"
   with_tool(() => {
+    write_file("close", samples.neighbors)
+    expect run_command("close --brief --out plans") == CommandResult { stdout: neighbors }
     for (text, stdout) in [(samples.pair, pair), (samples.queue, queue)] {
       write_file("close", text)
       expect run_command("close --brief --out plans") == CommandResult { exit_code: 1, stdout }
     }
 
     expect files_besides(["hall", "show", "close"])
-      == ["plans/cue-queue.png", "plans/cue-scene.png"]
+      == ["plans/cue-c.png", "plans/cue-queue.png", "plans/cue-scene.png"]
   })
 }
 

@@ -191,6 +191,23 @@ test "a tag goes to the right of its cross in the middle of a queue" {
   expect canvas.shows("cy 1000", 574, 495, ink, paper, scale: 2)
 }
 
+// The crosses are in row 560, at columns 449 and 515. The first tag's last column is 481.
+test "tags that are side by side have borders between them" {
+  canvas = picture_of(samples.neighbors)
+  expect canvas.shows("5 643", 420, 578, ink, paper, scale: 2)
+  expect canvas.shows("6 664", 486, 578, ink, paper, scale: 2)
+  for y in 574..596 {
+    expect canvas.color_at(481, y) == ink and canvas.color_at(482, y) == ink
+  }
+}
+
+test "a line runs from the middle of each cross to its own tag" {
+  canvas = picture_of(samples.neighbors)
+  for y in 560..574 {
+    expect canvas.color_at(449, y) == ink and canvas.color_at(515, y) == ink
+  }
+}
+
 test "marks on one spot have their tags under, above, right and left, and a fifth has none" {
   readings = ["a", "b", "c", "d", "e"].map(name => reading_at(name, 0, 500, 0, true))
   canvas = labeled(readings, 0)

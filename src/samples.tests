@@ -71,6 +71,16 @@ pub const queue = """
     on down up fill
   """
 
+// These two are just so far apart that their tags touch.
+pub const neighbors = """
+  stage width=10 depth=6.5
+  mark 5 at=-1.5,2
+  mark 6 at=-0.9,2
+  lamp k at=0,-3,6 aim=0,3,1.6 beam=66 soft=8 candela=30000
+  cue c level=400
+    on k
+  """
+
 // Two shutters leave a dim band, 8 cm wide, that runs across the stage at the stripes' own angle.
 pub const band = """
   stage width=10 depth=6.5
