@@ -312,6 +312,29 @@ table Name | letters: Int {
 type Huddle = List<Huddler> where it.size <= 8
 type Scale = Int where 1 <= it <= 3
 
+// Whether a tag has a border all the way around, so that it can't run into whatever it touches.
+fn Canvas.has_border(self, tag: Patch) -> Bool {
+  (right, bottom) = (tag.left + tag.width - 1, tag.top + tag.height - 1)
+  every y in tag.top..=bottom {
+    every x in tag.left..min(right + 1, @width) {
+      (tag.left < x < right and tag.top < y < bottom) or @color_at(x, y) == ink
+    }
+  }
+}
+
+// Whether a line of this color comes straight from a cross at (x, y), and ends on the tag's edge.
+// Crosses may overlap, so this only looks at the part that's beyond the cross's own color.
+fn Canvas.joins(self, x: Int, y: Int, tag: Patch, color: Color, scale: Int) -> Bool {
+  [(0, 1), (0, -1), (1, 0), (-1, 0)].any(((across, down)) => {
+    (end_x, end_y) = (x + 8 * scale * across, y + 8 * scale * down)
+    0 <= end_x - tag.left < tag.width
+      and 0 <= end_y - tag.top < tag.height
+      and every i in 9 * scale / 2..7 * scale + max(-across - down, 0) {
+        @color_at(x + i * across, y + i * down) == color
+      }
+  })
+}
+
 // Checks a picture against the plain version of its marks. That draws the tags last, and never on a
 // pixel that's taken, so it only matches if every tag is whole. The cells are 10 mm.
 fn check_huddle(huddle: [Huddler], corner: Int, scale: Int) {
@@ -332,6 +355,7 @@ fn check_huddle(huddle: [Huddler], corner: Int, scale: Int) {
     reading_at(name, x - stage.width / 2, stage.depth - y, 1000 * i, huddle[i].is_dim)
   })
 
+  canvas = draw(stage, [], cue, readings, look)
   var expected = draw(stage, [], cue, [], look), plain = PlainRoom {}
   heading = report.heading(cue, readings)
   heading_width = (6 * heading.size - 1) * scale
@@ -365,18 +389,22 @@ fn check_huddle(huddle: [Huddler], corner: Int, scale: Int) {
 
       some((left, top)) =
         places.first_where(at => plain.is_clear(at.0, at.1, width, height)) else continue
+      patch = Patch { left, top, width, height }
+      expect canvas.has_border(patch)
+      expect canvas.joins(x, y, patch, if is_dim { alarm } else { ink }, scale)
+
       plain.add(left, top, width, height)
       expected.fill(left, top, width, height, if is_dim { alarm } else { paper })
       font.write(edit expected, tag, left + 2 * scale, top + 2 * scale, scale, ink)
     }
   }
 
-  is_alike = draw(stage, [], cue, readings, look) == expected
+  is_alike = canvas == expected
   expect is_alike
 }
 
 // The huddle stands at the left side, at each end of the heading, and at the right side.
-test "in any huddle, each tag is whole, in the first place that's clear" (
+test "in any huddle, each tag is whole, bordered and joined to its cross, in its first clear place" (
   huddle: Huddle,
   scale: Scale,
 ) {
