@@ -12,7 +12,8 @@ None.
    changes that.
 5. A dim mark is listed with every lamp that reaches it, and with no other.
 6. Each cell of a plan shows the same light that a mark at its middle would get.
-7. No cross or tag covers any part of a tag in a picture.
+7. Nothing covers any part of a tag in a picture. Each tag has a border that's clear of its lettering,
+   and a line to its own cross.
 8. A run that reports on its cues has checked at least one mark in each.
 9. With `--out`, a run that gives a verdict has saved a fresh picture of each cue that it reported,
    and of no other.
@@ -82,10 +83,12 @@ None.
   for in a line under it.
 - A picture's tag goes in the first of these places that's clear of every cross, every earlier tag and
   the heading: under its cross, above it, to its right, to its left. With none, just the cross is
-  drawn. A cross takes up only its two bars, and the heading its lettering and a border like a tag's.
+  drawn. A cross takes up only its two bars, and the heading its lettering and a margin like a tag's.
 - A tag under or above its cross is moved in from the picture's side. One beside its cross is level
   with it, and wholly inside the picture. A tag may cover a ruler. A heading or a tag that's wider
   than the picture is cut off.
+- The line to a tag has its cross's colors, and takes no room from other tags. It can cover the tip of
+  another cross that's nearly on the same spot.
 - A picture's outline is one cell wide at any size: just the dim cells that have a lit one directly
   above, below, left or right. It goes over the stripes, and under crosses and tags. The stage's edge
   isn't outlined, and a terminal plan has no outline.

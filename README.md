@@ -14,7 +14,8 @@ below the level is striped, and it's outlined where it meets a lit area, so a ba
 the stripes still shows. The outline is yellow, or another strong color where yellow wouldn't show.
 
 Each mark is a cross, with a tag of its name and lux under it, above it or beside it, wherever nothing
-covers the tag. A mark with no such place has just its cross.
+covers the tag. A tag has a border, and a short line joins it to its cross. A mark with no such place
+has just its cross.
 
 It exits with 0 if every mark is lit, 1 if any is dim, 2 for a mistake in the input, and 3 if it
 couldn't write its output.

@@ -76,7 +76,7 @@ fn write_centered(edit canvas: Canvas, text: Str, x: Int, top: Int, scale: Int, 
   font.write(edit canvas, text, x - font.width_of(text) * scale / 2, top, scale, color)
 }
 
-// The width and height of a tag or the heading, with the border around its lettering.
+// The width and height of a tag or the heading, with the space around its lettering.
 fn label_size(text: Str, scale: Int) -> (Int, Int) {
   ((font.width_of(text) + 4) * scale, (font.height + 4) * scale)
 }
@@ -118,7 +118,7 @@ fn draw_marks(edit canvas: Canvas, layout: Layout, readings: [Reading], heading:
   var obstacles: List<Patch> = [heading]
   for reading in readings.sorted_by(reading => reading.is_dim) {
     (x, y) = layout.pixel_at(reading.mark.point)
-    (edge, color) = if reading.is_dim { (ink, alarm) } else { (paper, ink) }
+    (edge, color) = cross_colors(reading)
     for bar in bars_of_cross(x, y, 11 * scale, 4 * scale) {
       fill(edit canvas, bar, edge)
       obstacles.push(bar)
@@ -133,15 +133,51 @@ fn draw_marks(edit canvas: Canvas, layout: Layout, readings: [Reading], heading:
   }
 }
 
+// The colors of a cross's edge and of its middle. With both, it shows on any light.
+fn cross_colors(reading: Reading) -> (Color, Color) {
+  if reading.is_dim { (ink, alarm) } else { (paper, ink) }
+}
+
 // A tag takes the first of its places that's clear. With none, it's left out.
 fn draw_tag(edit canvas: Canvas, edit room: Room, layout: Layout, reading: Reading) {
   tag = "{reading.mark.name} {reading.total / 1000}{if reading.is_dim { " dim" } else { "" }}"
   for patch in places_for(tag, reading.mark.point, layout) {
     if room.reserve(patch) {
-      fill(edit canvas, patch, if reading.is_dim { alarm } else { paper })
+      draw_line_to(edit canvas, patch, layout, reading)
+      draw_box(edit canvas, patch, layout.scale, if reading.is_dim { alarm } else { paper })
       write_label(edit canvas, tag, patch, layout.scale)
       return
     }
+  }
+}
+
+// The border takes at most the outer half of the space around a tag's lettering.
+fn draw_box(edit canvas: Canvas, patch: Patch, scale: Int, background: Color) {
+  Patch { left, top, width, height } = patch
+  border = scale.ceil_div(2)
+  fill(edit canvas, patch, ink)
+  canvas.fill(left + border, top + border, width - 2 * border, height - 2 * border, background)
+}
+
+// Joins a cross to its tag. The gap between them is too narrow for any other tag, so the line needs
+// no room of its own.
+fn draw_line_to(edit canvas: Canvas, tag: Patch, layout: Layout, reading: Reading) {
+  (x, y) = layout.pixel_at(reading.mark.point)
+  (edge, color) = cross_colors(reading)
+  scale = layout.scale
+  fill(edit canvas, bar_to(tag, x, y, 5 * scale, 3 * scale), edge)
+  fill(edit canvas, bar_to(tag, x, y, 4 * scale, scale), color)
+}
+
+// A bar that starts `gap` pixels from a point, and runs straight to a tag.
+fn bar_to(tag: Patch, x: Int, y: Int, gap: Int, thickness: Int) -> Patch {
+  (right, bottom) = (tag.left + tag.width, tag.top + tag.height)
+  if 0 <= y - tag.top < tag.height {
+    (start, end) = if x < tag.left { (x + gap, tag.left) } else { (right, x - gap) }
+    Patch { left: start, top: y - thickness / 2, width: end - start, height: thickness }
+  } else {
+    (start, end) = if y < tag.top { (y + gap, tag.top) } else { (bottom, y - gap) }
+    Patch { left: x - thickness / 2, top: start, width: thickness, height: end - start }
   }
 }
 

@@ -269,6 +269,9 @@ test "in any crowd, all the lettering around the marks belongs to a tag that's w
       left = 230 + actor.offset - (6 * tag.size + 3) / 2 + 2
       if canvas.shows(tag, left, top, ink, if actor.is_dim { alarm } else { paper }) {
         for x in left..left + 6 * tag.size - 1 { lettered.add(x) }
+
+        // Its border is in ink too.
+        lettered.extend([left - 2, left + 6 * tag.size])
       }
     }
 
@@ -377,6 +380,7 @@ fn check_huddle(huddle: [Huddler], corner: Int, scale: Int) {
     }
   }
 
+  var tags = List<(Text, Patch, Color)>()
   for is_dim in [true, false] {
     for i, (x, y) in spots {
       if huddle[i].is_dim != is_dim { continue }
@@ -394,9 +398,28 @@ fn check_huddle(huddle: [Huddler], corner: Int, scale: Int) {
       expect canvas.joins(x, y, patch, if is_dim { alarm } else { ink }, scale)
 
       plain.add(left, top, width, height)
-      expected.fill(left, top, width, height, if is_dim { alarm } else { paper })
-      font.write(edit expected, tag, left + 2 * scale, top + 2 * scale, scale, ink)
+      tags.push((tag, patch, if is_dim { alarm } else { paper }))
+
+      // The line goes on from the end of an arm, in the cross's own colors.
+      (edge, color) = if is_dim { (ink, alarm) } else { (paper, ink) }
+      for (from, thick, paint) in [(5 * scale, 3 * scale, edge), (4 * scale, scale, color)] {
+        if top == y + gap {
+          expected.fill(x - thick / 2, y + from, thick, gap - from, paint)
+        } else if top == y - gap - height {
+          expected.fill(x - thick / 2, y - gap, thick, gap - from, paint)
+        } else {
+          start = if left == x + gap { x + from } else { x - gap }
+          expected.fill(start, y - thick / 2, gap - from, thick, paint)
+        }
+      }
     }
+  }
+
+  border = [1, 1, 2][scale - 1]
+  for (tag, Patch { left, top, width, height }, background) in tags {
+    expected.fill(left, top, width, height, ink)
+    expected.fill(left + border, top + border, width - 2 * border, height - 2 * border, background)
+    font.write(edit expected, tag, left + 2 * scale, top + 2 * scale, scale, ink)
   }
 
   is_alike = canvas == expected
