@@ -73,6 +73,13 @@ pub fn Plot.trims_in(self, cue: Cue) -> List<Trim> {
 
   var trims = List<Trim>()
   for lamp, percent in cue.trims {
+    invariant every i, done in @lamps {
+      own = cue.percents.get(i) else 0
+      _rest.has(i)
+        or cue.percent_of(i) == own
+        or trims.has(Trim { lamp: done.name, was: own, percent: cue.percent_of(i) })
+    }
+
     was = cue.own_percent_of(lamp)
     if percent != was { trims.push(Trim { lamp: @lamps[lamp].name, was, percent }) }
   }
