@@ -151,9 +151,11 @@ point, and is only tested.
 - A lamp's max is what its line says, or else 100. It runs at the lower of its max and its setting,
   held or not, so one with `max=0` gives no light.
 - A cue holds just the lamps on its `hold` lines.
+- A plot that's accepted has no lamp under the stage's floor, going by the positions as they were read.
 - Only tested: reading the command line and the files, and splitting lines into words. So is reading
   the stage, levels, marks' and cues' names, positions, aims, angles, shutters, candela and colors. So
-  is which plots are accepted or refused, including that no name is used twice.
+  is which other plots are accepted or refused, including that no name is used twice, and that a lamp
+  may be in a pit.
 
 **Light**
 
@@ -178,6 +180,8 @@ point, and is only tested.
   line for each lamp that reaches it, and for no other lamp.
 - A lamp's line is made from its own percent and max, and its light at each. What the listed lamps give
   adds up to the mark's total.
+- A cue's report ends with a line for each lamp whose setting a trim changes, and for no other. The line
+  is made from that lamp's trim and the cue's own percent, before any max.
 - The heading, the list, the terminal plan and the picture are all made from the cue's own lamps, level
   and totals.
 - A finished report exits with 1 if any cue that was asked for has a dim mark, and otherwise with 0.
@@ -186,8 +190,9 @@ point, and is only tested.
   and exposure asked for. No other file is written, and no picture is saved until it's been checked
   that its file is none of the inputs.
 - Only tested: what each printed line says, here and in a relight, including its numbers and the word
-  `DIM`. So are the order of the lamps under a mark, that every cue that was asked for is printed once,
-  that each picture has a file name of its own, and the exit code for a bad command line.
+  `DIM`. So are the order of the lamps under a mark, that trimmed lamps are listed once and by name,
+  that every cue that was asked for is printed once, that each picture has a file name of its own, and
+  the exit code for a bad command line.
 
 **A relight**
 
@@ -196,21 +201,28 @@ point, and is only tested.
 - Just the marks that are out of reach stay dim, and no mark loses any light. †
 - No lamp that it raises could be 1% lower without a lit mark going dim. †
 - It exits with 1 if any mark is out of reach, and otherwise with 0. †
+- Its output begins with an empty line.
 - For each cue that was asked for, it prints a trim for just the lamps that it raised. Then it prints a
   line for each mark that was dim, made from that mark's exact totals: before, after, and with every
   free lamp at its max.
 - Only tested: that nothing follows those lines but the count of dim marks, and that the output reads
-  back as a plot with the totals it stated. So are which lamps it chooses, the order in which it prints
-  them, and that the order of a plot's lamps and trims doesn't change its answer.
+  back as a plot with the totals it stated, even after an unfinished line. So are which lamps it
+  chooses, the order in which it prints them, and that the order of a plot's lamps and trims doesn't
+  change its answer.
 
 **Drawing**
 
 - A terminal plan's character for a total is `+` or `#` exactly when that total is above 0 and at least
   the level.
 - The room that's reserved for a tag never overlaps another tag's, or anything that was set aside.
+- Given which cells are lit, those chosen for the outline are just the dim ones with a lit one above,
+  below, left or right.
+- Given what's shown in a cell and the four beside it, the color chosen for its outline differs from
+  each of them by at least half the range of red, green or blue.
 - Only tested: everything else. That includes where cells and marks are drawn, that a tag keeps to its
-  room, and that every cross and the heading are set aside. It also includes a picture's colors,
-  stripes, labels and file, and that brightening moves no stripe.
+  room, and that every cross and the heading are set aside. It includes that the outline is given the
+  right cells and colors, and is painted as it was chosen. It also includes a picture's colors, stripes,
+  labels and file, each tag's border and line, and that brightening moves no stripe or outline.
 
 Where the compiler couldn't rule out an overflow or a bad index, it's checked as the program runs. Tests
 try the corners of the largest hall, and a million of the strongest lamps.
@@ -218,5 +230,5 @@ try the corners of the largest hall, and a million of the strongest lamps.
 ## Speed
 
 On four cores, 1,000 narrow lamps and 1,000 marks take 0.25 s with a picture of the usual size, and 7 s
-and 260 MB with the largest. Wider lamps take longer: if each covers the whole stage, those times are
+and 310 MB with the largest. Wider lamps take longer: if each covers the whole stage, those times are
 about 4 s and 100 s. Relighting them takes under half a second, even if every lamp reaches every mark.
