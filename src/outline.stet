@@ -16,7 +16,8 @@ const red = Color { red: 255, green: 0, blue: 0 }
 // A thin line is hard to see by its hue alone, so it should be this much lighter or darker too.
 const enough_contrast = 64
 
-// `is_lit` has a row for each row of cells. The first cell is the pixel at `left` and `top`.
+// `is_lit` has a row for each row of cells. The first cell is the pixel at `left` and `top`, and
+// the canvas has a margin all around them.
 pub fn draw(edit canvas: Canvas, left: Int, top: Int, is_lit: [List<Bool>]) {
   // Every color is chosen before any is painted, so it goes by the light and not by the outline.
   rows = parallel.filled_by(is_lit.size, row => {

@@ -514,6 +514,13 @@ test "a dim band that lies between two stripes is outlined on both sides" {
   }
 }
 
+// The cross is at pixel (615, 449). The outline passes through both it and its tag.
+test "a cross and its tag go over the outline" {
+  canvas = picture_of(samples.band.replace("at=-3,3", "at=0,3"))
+  expect canvas.shows("a 147 dim", 562, 467, ink, alarm, scale: 2)
+  for y in 440..463 { expect canvas.color_at(615, y) == alarm }
+}
+
 table Primary | value: u8 {
   full        | 255
   half        | 128
