@@ -330,9 +330,12 @@ fn Canvas.has_border(self, tag: Patch) -> Bool {
 fn Canvas.joins(self, x: Int, y: Int, tag: Patch, color: Color, scale: Int) -> Bool {
   [(0, 1), (0, -1), (1, 0), (-1, 0)].any(((across, down)) => {
     (end_x, end_y) = (x + 8 * scale * across, y + 8 * scale * down)
+
+    // A cross's middle is the top left corner of its pixel, so going up or left is a step longer.
+    back = max(-across - down, 0)
     0 <= end_x - tag.left < tag.width
       and 0 <= end_y - tag.top < tag.height
-      and every i in 9 * scale / 2..7 * scale + max(-across - down, 0) {
+      and every i in 9 * scale / 2 + back..7 * scale + back {
         @color_at(x + i * across, y + i * down) == color
       }
   })
@@ -432,6 +435,11 @@ test "in any huddle, each tag is whole, bordered and joined to its cross, in its
   scale: Scale,
 ) {
   check_huddle(huddle, each(0, 50, 280, 330), scale)
+}
+
+test "the line to a tag is whole even where another cross covers the end of its own" {
+  first = Huddler { across: 0, down: 0, name: :long, is_dim: false }
+  check_huddle([first, Huddler { ..first, down: 2 }], 280, 1)
 }
 
 test "a picture says how many marks are dim, and whether it's brightened" {
