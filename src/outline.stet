@@ -1,5 +1,4 @@
 // Outlines whatever is dim in a picture, since a narrow area can fall between the stripes.
-import arrays
 import parallel
 import ./canvas { Canvas }
 import ./light { Color }
@@ -23,8 +22,15 @@ pub fn draw(edit canvas: Canvas, left: Int, top: Int, is_lit: [List<Bool>]) {
   rows = parallel.filled_by(is_lit.size, row => {
     columns_in(is_lit, row).map(column => {
       (x, y) = (left + column, top + row)
-      around = [(x, y), (x, y - 1), (x, y + 1), (x - 1, y), (x + 1, y)]
-      (x, color_among(arrays.map(around, ((i, j)) => canvas.color_at(i, j))))
+      around = [
+        canvas.color_at(x, y),
+        canvas.color_at(x, y - 1),
+        canvas.color_at(x, y + 1),
+        canvas.color_at(x - 1, y),
+        canvas.color_at(x + 1, y),
+      ]
+
+      (x, color_among(around))
     })
   })
 
@@ -76,8 +82,8 @@ fn color_among(around: [Color; 5]) -> Color {
       or (Int(result.blue) - other.blue).abs() >= 128
   }
 
-  corners = arrays.map(around, color => nearest_corner(color))
-  unlike = [yellow, magenta, blue, green, cyan, red].filter(color => not corners.has(color))
+  choices = [yellow, magenta, blue, green, cyan, red]
+  unlike = choices.filter(color => around.all(other => nearest_corner(other) != color))
   unlike.max_by(color => contrast(color, around)) else panic("one of the six is left")
 }
 
