@@ -31,9 +31,8 @@ const show = """
     marks center
   """
 
-fn with_tool(scene: fn()) {
-  scenarios.run(main, autostart: false, files: [("hall", hall), ("show", show)], scene)
-}
+// Runs a scene on a machine that has the tool, and no file until the scene writes one.
+fn with_tool(scene: fn()) { scenarios.run(main, autostart: false, scene) }
 
 test "dim marks are listed with the lamps that reach them" with scenarios {
   expected = """
@@ -53,6 +52,8 @@ test "dim marks are listed with the lamps that reach them" with scenarios {
 
     """
   with_tool(() => {
+    write_file("hall", hall)
+    write_file("show", show)
     expect run_command("hall show --brief") == CommandResult { exit_code: 1, stdout: expected }
   })
 }
@@ -121,6 +122,8 @@ fn headings(result: CommandResult) -> List<Text> {
 
 test "each cue that's asked for is shown once, in the plot's order" with scenarios {
   with_tool(() => {
+    write_file("hall", hall)
+    write_file("show", show)
     expect headings(run_command("hall show -b -c spot")) == ["Cue spot"]
     expect headings(run_command("hall show -b -c spot -c dusk -c spot")) == ["Cue dusk", "Cue spot"]
     expect run_command("hall show -c spot -c dawn") == refused("there's no cue named 'dawn'")
@@ -155,6 +158,8 @@ test "lamps that tie are listed by what they'd give at full, and then by name" w
 
 test "a mark at the level passes, and one that's a millilux short is flagged" with scenarios {
   with_tool(() => {
+    write_file("hall", hall)
+    write_file("show", show)
     expect run_command("hall show --cue spot").exit_code == 0
     write_file("show", show.replace("level=1000", "level=1000.001"))
     result = run_command("hall show --cue spot")
@@ -164,6 +169,8 @@ test "a mark at the level passes, and one that's a millilux short is flagged" wi
 
 test "the order of the lamps and the files doesn't show" with scenarios {
   with_tool(() => {
+    write_file("hall", hall)
+    write_file("show", show)
     write_file("reversed", "{lamps.reversed().join("\n")}\nstage width=12 depth=3")
     expect run_command("show reversed") == run_command("hall show")
 
@@ -174,6 +181,8 @@ test "the order of the lamps and the files doesn't show" with scenarios {
 
 test "a mark below a comment is still checked when the lines end with CR alone" with scenarios {
   with_tool(() => {
+    write_file("hall", hall)
+    write_file("show", show)
     write_file("extra", "# One more mark\rmark wings at=-6,0\r")
     result = run_command("hall show extra -b -c dusk")
     expect result.stdout.starts_with("Cue dusk: 4 of 5 marks below 500 lux")
@@ -228,7 +237,7 @@ test "actors who stand close together each get their own reading" with scenarios
       expect run_command("close --brief --out plans") == CommandResult { exit_code: 1, stdout }
     }
 
-    expect files_besides(["hall", "show", "close"])
+    expect files_besides(["close"])
       == ["plans/cue-c.png", "plans/cue-queue.png", "plans/cue-scene.png"]
   })
 }
@@ -248,6 +257,8 @@ fn refused(message: Str) -> CommandResult {
 
 test "bad input is refused before anything is printed" with scenarios {
   with_tool(() => {
+    write_file("hall", hall)
+    write_file("show", show)
     expect run_command("x") == refused("\"x\": no such file or folder")
     expect run_command("hall") == refused("hall:2: there's no mark named 'center'")
     expect run_command("hall show -c dawn") == refused("there's no cue named 'dawn'")
@@ -290,6 +301,8 @@ test "a plot with no mark and another mistake is refused for that mistake" with 
 
 test "a report that's lost isn't taken for a verdict" with scenarios {
   with_tool(() => {
+    write_file("hall", hall)
+    write_file("show", show)
     process = start_command("hall show")
     process.close_output()
     expect process.wait_for_exit(1m) == 3
@@ -299,6 +312,7 @@ test "a report that's lost isn't taken for a verdict" with scenarios {
 test "brightening changes the pictures, and never the report" with scenarios {
   with_tool(() => {
     write_file("hall", hall.replace("width=12", "width=120"))
+    write_file("show", show)
     plain = run_command("hall show")
     expect run_command("hall show --size 200 --out plain") == plain
     expect run_command("hall show --size 200 --out bright --brighten 10") == plain
@@ -388,7 +402,7 @@ test "whatever the cues and options, just those that are reported get a fresh pi
     write_file("show", text)
     for path in paths { write_file(path, "the last hall's") }
     result = run_command(command)
-    expect result.exit_code <= 1 and files_besides(["hall", "show"]) == paths
+    expect result.exit_code <= 1 and files_besides(["show"]) == paths
 
     for i, cue in plot.cues {
       is_reported = headings(result).has("Cue q{i}")
@@ -408,6 +422,7 @@ test "whatever the cues and options, just those that are reported get a fresh pi
 test "a picture that can't be saved is reported, and never replaces an input" with scenarios {
   with_tool(() => {
     write_file("hall", hall.replace("width=12", "width=120"))
+    write_file("show", show)
     expect run_command("hall show --size 200 --out hall").exit_code == 3
     write_file("taken/cue-spot.png/other", "")
     expect run_command("hall show --size 200 --out taken").exit_code == 3
@@ -448,10 +463,6 @@ const tour_trims = """
   trim dusk side spot at=25
   """
 
-fn on_tour(scene: fn()) {
-  scenarios.run(main, autostart: false, files: [("hall", tour_hall), ("show", tour_show)], scene)
-}
-
 test "a report shows each lamp at its highest trim, whether or not it's held" with scenarios {
   expected = """
     Cue day: 2 of 3 marks below 150 lux
@@ -472,9 +483,10 @@ test "a report shows each lamp at its highest trim, whether or not it's held" wi
       Trimmed: spot is set to 25% in place of 0%
 
     """
-  on_tour(() => {
-    write_file("trims", tour_trims)
+  with_tool(() => {
+    write_file("hall", tour_hall)
     write_file("show", tour_show.replace("on side", each("on side", "on side\n  hold spot")))
+    write_file("trims", tour_trims)
     expect run_command("trims hall show --brief")
       == CommandResult { exit_code: 1, stdout: expected }
   })
@@ -496,7 +508,9 @@ test "plans and pictures are just as if the cue had set its trims' percents" wit
       on side spot at=25
       marks bo
     """
-  on_tour(() => {
+  with_tool(() => {
+    write_file("hall", tour_hall)
+    write_file("show", tour_show)
     write_file("trims", tour_trims)
     write_file("edited", edited)
     expect without_lines(run_command("hall show trims --size 200 --out a"), "  Trimmed: ")
@@ -508,7 +522,9 @@ test "plans and pictures are just as if the cue had set its trims' percents" wit
 }
 
 test "a trim of an unknown cue is refused, whichever cues were asked for" with scenarios {
-  on_tour(() => {
+  with_tool(() => {
+    write_file("hall", tour_hall)
+    write_file("show", tour_show)
     write_file("trims", "trim dawn wash at=80\n")
     for files_and_options in ["hall show trims --brief", "hall show trims --cue dusk"] {
       expect run_command(files_and_options) == refused("trims:1: there's no cue named 'dawn'")
@@ -539,7 +555,9 @@ test "a relight prints trims that light the show once they're added to it" with 
       A  bo    125.000 lux
 
     """
-  on_tour(() => {
+  with_tool(() => {
+    write_file("hall", tour_hall)
+    write_file("show", tour_show)
     for options in ["", "--brief", "--size 200 --brighten 3", "-c dusk -c day -c day"] {
       expect run_command("hall show --relight {options}") == CommandResult { stdout: proposal }
     }
@@ -578,7 +596,7 @@ test "a relight raises the strongest lamp first, and of two that tie, the first 
     # dim marks: 2 before, 0 after
 
     """
-  on_tour(() => {
+  with_tool(() => {
     write_file("tie", tie)
     expect run_command("tie --relight --brief") == CommandResult { stdout: expected }
   })
@@ -606,7 +624,8 @@ test "a relight takes back the raises that later ones made needless" with scenar
     # dim marks: 4 before, 0 after
 
     """
-  on_tour(() => {
+  with_tool(() => {
+    write_file("hall", tour_hall)
     write_file("back", back)
     expect run_command("hall back --relight") == CommandResult { stdout: expected }
   })
@@ -641,7 +660,8 @@ test "a relight leaves lamps that are held or off, and says what's out of reach"
     # dim marks: 5 before, 3 after
 
     """
-  on_tour(() => {
+  with_tool(() => {
+    write_file("hall", tour_hall)
     write_file("night", night)
     write_file("trims", "trim night side at=10\n")
     expect run_command("hall night trims --relight --cue night --cue vigil")
@@ -650,7 +670,9 @@ test "a relight leaves lamps that are held or off, and says what's out of reach"
 }
 
 test "--relight with --out is refused, and nothing is printed or saved" with scenarios {
-  on_tour(() => {
+  with_tool(() => {
+    write_file("hall", tour_hall)
+    write_file("show", tour_show)
     for arguments in ["hall show --relight --out plans", "missing -o plans --relight"] {
       result = run_command(arguments)
       expect result.exit_code == 2 and result.stdout == ""
@@ -662,7 +684,9 @@ test "--relight with --out is refused, and nothing is printed or saved" with sce
 }
 
 test "a relight's bad input and lost output exit as a report's do" with scenarios {
-  on_tour(() => {
+  with_tool(() => {
+    write_file("hall", tour_hall)
+    write_file("show", tour_show)
     expect run_command("hall show --relight -c dawn") == refused("there's no cue named 'dawn'")
     expect run_command("hall --relight") == refused("the plot has no cue")
     expect run_command("hall show --relight --size 0").exit_code == 2
@@ -715,7 +739,7 @@ fn differences(before: Plot, after: Plot) -> Text {
 
 test "adding any relight's output to its plot does just what it says" (seed: u32) with scenarios {
   tour = samples.Tour(seed)
-  on_tour(() => {
+  with_tool(() => {
     write_file("tour", tour.text())
     result = run_command("tour --relight")
     relit = reader.plot_of(statements_of("relit", result.stdout + tour.text()))
@@ -731,7 +755,7 @@ test "the order of lamps and trims changes no report and no relight" (seed: u32)
   tour = samples.Tour(seed)
   var rng = random.new(u64(seed)), lines = tour.lamps + tour.trims
   rng.shuffle(edit lines)
-  on_tour(() => {
+  with_tool(() => {
     write_file("tour", tour.text())
     write_file("shuffled", "{lines.join("\n")}\n{tour.show}")
     for option in ["--brief", "--relight"] {
@@ -809,7 +833,9 @@ test "totals, plans, pictures and exit codes are just as if the cue had set the 
       on spot at=25
       marks bo
     """
-  on_tour(() => {
+  with_tool(() => {
+    write_file("hall", tour_hall)
+    write_file("show", tour_show)
     write_file("limited", limited)
     write_file("trims", tour_trims)
     write_file("edited", edited)
@@ -957,7 +983,9 @@ test "a relight raises no lamp past its max, and says what that leaves out of re
 }
 
 test "max=100 changes no answer" with scenarios {
-  on_tour(() => {
+  with_tool(() => {
+    write_file("hall", tour_hall)
+    write_file("show", tour_show)
     write_file("written", tour_hall.replace(" beam=", " max=100 beam="))
     for option in ["", "--relight"] {
       result = run_command("hall show {option}")
@@ -1034,7 +1062,7 @@ test "however a file ends, a relight that's added to it does just what it says" 
   ending: u8,
 ) with scenarios {
   tour = samples.Tour(seed)
-  on_tour(() => {
+  with_tool(() => {
     for line in last_lines {
       last = line.replace(" a ", " {tour.plot().lamps[0].name} ")
       text = "{tour.text()}{last}{line_endings[ending % line_endings.size]}"
@@ -1141,7 +1169,7 @@ test "any report ends with the lamps whose settings its trims change, and calls 
   is_brief: Bool,
 ) with scenarios {
   tour = samples.Tour(seed)
-  on_tour(() => {
+  with_tool(() => {
     write_file("tour", tour.text())
     for cue in ["one", "two", "three"] {
       output = run_command("tour --cue {cue}{if is_brief { " --brief" } else { "" }}").stdout
