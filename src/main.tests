@@ -3,33 +3,14 @@ import random
 import server/scenarios {
   CommandResult, read_file, read_file_bytes, run_command, start_command, write_file,
 }
+import ./end_to_end/plots {
+  bare_hall, hall, key_hall, lamps, show, trio_hall, trio_marks, trio_show, trio_trims,
+}
 import ./light { Beam, Focus, Lamp }
 import ./plot { Mark, Stage }
 import ./samples
 import ./space { Point }
 import ./statement { Number }
-
-// The lamps over the center are 4 m above the actors' faces, and 5 m from those who are 3 m out.
-const lamps = [
-  "lamp top at=0,1,5.6 aim=center beam=90 candela=16000 left=10",
-  "lamp blue at=0,1,5.6 aim=0,1,0 beam=80 candela=10000 color=0000ff",
-  "lamp spare at=3,1,3.6 aim=right beam=20 soft=5 candela=400",
-]
-
-const hall = "stage width=12 depth=3\n{lamps.join("\n")}"
-
-const show = """
-  mark center at=0,1
-  mark right at=3,1
-  mark left at=-3,1
-  mark corner at=6,3
-  cue dusk level=500
-    on top at=50
-    on blue
-  cue spot level=1000
-    on top
-    marks center
-  """
 
 // Runs a scene on a machine that has the tool, and no file until the scene writes one.
 fn with_tool(scene: fn()) { scenarios.run(main, autostart: false, scene) }
@@ -267,8 +248,6 @@ test "bad input is refused before anything is printed" with scenarios {
   })
 }
 
-const bare_hall = "stage width=8 depth=4\nlamp top at=0,2,5.6 aim=0,2,0 beam=40 candela=16000\n"
-
 // Every file on the machine, but for these.
 fn files_besides(inputs: [Str]) -> List<Text> {
   paths = scenarios.main_host().edit_disk(disk => disk.files.keys())
@@ -434,35 +413,6 @@ test "a picture that can't be saved is reported, and never replaces an input" wi
   })
 }
 
-// Each lamp is 4 m above one of the marks, which are 3 m apart.
-const tour_hall = """
-  stage width=8 depth=6
-  lamp wash at=0,3,5.6  aim=0,3,0  beam=90 candela=4000
-  lamp spot at=-3,3,5.6 aim=-3,3,0 beam=20 candela=3200
-  lamp side at=3,3,5.6  aim=3,3,0  beam=90 candela=2000
-  """
-
-const tour_marks = "mark ann at=-3,3\nmark bo  at=0,3\nmark cy  at=3,3"
-
-const tour_show = """
-  {tour_marks}
-  cue day level=150
-    on wash at=50
-    on spot at=20
-    on side
-  cue dusk level=100
-    on wash at=50
-    marks bo
-  """
-
-const tour_trims = """
-  trim day wash at=40
-  trim day wash at=30
-  trim day side at=0
-  trim day spot at=60
-  trim dusk side spot at=25
-  """
-
 test "a report shows each lamp at its highest trim, whether or not it's held" with scenarios {
   expected = """
     Cue day: 2 of 3 marks below 150 lux
@@ -484,9 +434,9 @@ test "a report shows each lamp at its highest trim, whether or not it's held" wi
 
     """
   with_tool(() => {
-    write_file("hall", tour_hall)
-    write_file("show", tour_show.replace("on side", each("on side", "on side\n  hold spot")))
-    write_file("trims", tour_trims)
+    write_file("hall", trio_hall)
+    write_file("show", trio_show.replace("on side", each("on side", "on side\n  hold spot")))
+    write_file("trims", trio_trims)
     expect run_command("trims hall show --brief")
       == CommandResult { exit_code: 1, stdout: expected }
   })
@@ -499,7 +449,7 @@ fn without_lines(result: CommandResult, start: Str) -> CommandResult {
 
 test "plans and pictures are just as if the cue had set its trims' percents" with scenarios {
   edited = """
-    {tour_marks}
+    {trio_marks}
     cue day level=150
       on wash at=40
       on spot at=60
@@ -509,9 +459,9 @@ test "plans and pictures are just as if the cue had set its trims' percents" wit
       marks bo
     """
   with_tool(() => {
-    write_file("hall", tour_hall)
-    write_file("show", tour_show)
-    write_file("trims", tour_trims)
+    write_file("hall", trio_hall)
+    write_file("show", trio_show)
+    write_file("trims", trio_trims)
     write_file("edited", edited)
     expect without_lines(run_command("hall show trims --size 200 --out a"), "  Trimmed: ")
       == run_command("hall edited --size 200 --out b")
@@ -523,8 +473,8 @@ test "plans and pictures are just as if the cue had set its trims' percents" wit
 
 test "a trim of an unknown cue is refused, whichever cues were asked for" with scenarios {
   with_tool(() => {
-    write_file("hall", tour_hall)
-    write_file("show", tour_show)
+    write_file("hall", trio_hall)
+    write_file("show", trio_show)
     write_file("trims", "trim dawn wash at=80\n")
     for files_and_options in ["hall show trims --brief", "hall show trims --cue dusk"] {
       expect run_command(files_and_options) == refused("trims:1: there's no cue named 'dawn'")
@@ -556,8 +506,8 @@ test "a relight prints trims that light the show once they're added to it" with 
 
     """
   with_tool(() => {
-    write_file("hall", tour_hall)
-    write_file("show", tour_show)
+    write_file("hall", trio_hall)
+    write_file("show", trio_show)
     for options in ["", "--brief", "--size 200 --brighten 3", "-c dusk -c day -c day"] {
       expect run_command("hall show --relight {options}") == CommandResult { stdout: proposal }
     }
@@ -604,7 +554,7 @@ test "a relight raises the strongest lamp first, and of two that tie, the first 
 
 test "a relight takes back the raises that later ones made needless" with scenarios {
   back = """
-    {tour_marks}
+    {trio_marks}
     cue duet level=200
       on wash spot at=20
       marks ann bo
@@ -625,7 +575,7 @@ test "a relight takes back the raises that later ones made needless" with scenar
 
     """
   with_tool(() => {
-    write_file("hall", tour_hall)
+    write_file("hall", trio_hall)
     write_file("back", back)
     expect run_command("hall back --relight") == CommandResult { stdout: expected }
   })
@@ -633,7 +583,7 @@ test "a relight takes back the raises that later ones made needless" with scenar
 
 test "a relight leaves lamps that are held or off, and says what's out of reach" with scenarios {
   night = """
-    {tour_marks}
+    {trio_marks}
     cue day level=900
       on wash
     cue vigil level=150
@@ -661,7 +611,7 @@ test "a relight leaves lamps that are held or off, and says what's out of reach"
 
     """
   with_tool(() => {
-    write_file("hall", tour_hall)
+    write_file("hall", trio_hall)
     write_file("night", night)
     write_file("trims", "trim night side at=10\n")
     expect run_command("hall night trims --relight --cue night --cue vigil")
@@ -671,8 +621,8 @@ test "a relight leaves lamps that are held or off, and says what's out of reach"
 
 test "--relight with --out is refused, and nothing is printed or saved" with scenarios {
   with_tool(() => {
-    write_file("hall", tour_hall)
-    write_file("show", tour_show)
+    write_file("hall", trio_hall)
+    write_file("show", trio_show)
     for arguments in ["hall show --relight --out plans", "missing -o plans --relight"] {
       result = run_command(arguments)
       expect result.exit_code == 2 and result.stdout == ""
@@ -685,8 +635,8 @@ test "--relight with --out is refused, and nothing is printed or saved" with sce
 
 test "a relight's bad input and lost output exit as a report's do" with scenarios {
   with_tool(() => {
-    write_file("hall", tour_hall)
-    write_file("show", tour_show)
+    write_file("hall", trio_hall)
+    write_file("show", trio_show)
     expect run_command("hall show --relight -c dawn") == refused("there's no cue named 'dawn'")
     expect run_command("hall --relight") == refused("the plot has no cue")
     expect run_command("hall show --relight --size 0").exit_code == 2
@@ -765,13 +715,6 @@ test "the order of lamps and trims changes no report and no relight" (seed: u32)
   })
 }
 
-// At full, this lamp would give the mark 250 lux.
-const key_hall = """
-  stage width=8 depth=6
-  mark a at=0,3
-  lamp key at=0,3,5.6 aim=0,3,0 beam=100 candela=4000 max=80
-  """
-
 test "a lamp runs no higher than its max, whether it's trimmed or held" with scenarios {
   cues = """
     cue up level=100
@@ -797,7 +740,7 @@ test "a lamp runs no higher than its max, whether it's trimmed or held" with sce
     """
   with_tool(() => {
     write_file("trims", "trim up key at=95\ntrim up key at=70\ntrim down key at=60\n")
-    write_file("plot", "{key_hall}\n{cues}")
+    write_file("plot", "{key_hall} max=80\n{cues}")
     expect run_command("trims plot --brief") == CommandResult { stdout: expected }
   })
 }
@@ -805,7 +748,7 @@ test "a lamp runs no higher than its max, whether it's trimmed or held" with sce
 test "a max that isn't a whole percent is refused" with scenarios {
   written = each("101", "79.5")
   with_tool(() => {
-    write_file("hall", key_hall.replace("max=80", "max={written}"))
+    write_file("hall", "{key_hall} max={written}")
     write_file("show", "cue day level=100\non key at=50\n")
     expect run_command("hall show --brief")
       == refused("hall:3: max= needs a whole number from 0 to 100, not '{written}'")
@@ -819,12 +762,12 @@ fn without_lamp_lines(result: CommandResult) -> CommandResult {
 
 test "totals, plans, pictures and exit codes are just as if the cue had set the max"
     with scenarios {
-  limited = tour_hall
+  limited = trio_hall
     .replace("candela=4000", "candela=4000 max=45")
     .replace("candela=3200", "candela=3200 max=55")
     .replace("candela=2000", "candela=2000 max=0")
   edited = """
-    {tour_marks}
+    {trio_marks}
     cue day level=150
       on wash at=40
       on spot at=55
@@ -834,10 +777,10 @@ test "totals, plans, pictures and exit codes are just as if the cue had set the 
       marks bo
     """
   with_tool(() => {
-    write_file("hall", tour_hall)
-    write_file("show", tour_show)
+    write_file("hall", trio_hall)
+    write_file("show", trio_show)
     write_file("limited", limited)
-    write_file("trims", tour_trims)
+    write_file("trims", trio_trims)
     write_file("edited", edited)
     expect without_lamp_lines(run_command("limited show trims --size 200 --out a"))
       == without_lamp_lines(run_command("hall edited --size 200 --out b"))
@@ -856,7 +799,7 @@ test "a max in the hall's file leaves a mark dim that the show would have lit" w
 
     """
   with_tool(() => {
-    write_file("hall", key_hall)
+    write_file("hall", key_hall.replace("beam=20", "beam=100 max=80"))
     write_file("show", "mark b at=3,3\ncue day level=150\non key\n")
     expect run_command("hall show --brief") == CommandResult { exit_code: 1, stdout: expected }
   })
@@ -890,7 +833,7 @@ test "under a dim mark, a lamp shows what it would give at its max" with scenari
 
     """
   with_tool(() => {
-    write_file("plot", "{key_hall}\n{cues}")
+    write_file("plot", "{key_hall} max=80\n{cues}")
     expect run_command("plot --brief") == CommandResult { exit_code: 1, stdout: expected }
   })
 }
@@ -977,16 +920,16 @@ test "a relight raises no lamp past its max, and says what that leaves out of re
 
     """
   with_tool(() => {
-    write_file("plot", "{key_hall}\n{rig}")
+    write_file("plot", "{key_hall} max=80\n{rig}")
     expect run_command("plot --relight") == CommandResult { exit_code: 1, stdout: expected }
   })
 }
 
 test "max=100 changes no answer" with scenarios {
   with_tool(() => {
-    write_file("hall", tour_hall)
-    write_file("show", tour_show)
-    write_file("written", tour_hall.replace(" beam=", " max=100 beam="))
+    write_file("hall", trio_hall)
+    write_file("show", trio_show)
+    write_file("written", trio_hall.replace(" beam=", " max=100 beam="))
     for option in ["", "--relight"] {
       result = run_command("hall show {option}")
       expect result.exit_code <= 1 and run_command("written show {option}") == result
@@ -994,25 +937,18 @@ test "max=100 changes no answer" with scenarios {
   })
 }
 
-// At full, this lamp gives the mark 250 lux.
-const small_hall = """
-  stage width=8 depth=6
-  mark a at=0,3
-  lamp k at=0,3,5.6 aim=a beam=20 candela=4000
-  """
-
 test "a relight that's added after a comment with no line ending keeps its first trim"
     with scenarios {
   proposal = """
 
-    trim c k at=80 # was 20
+    trim c key at=80 # was 20
     # c: a goes from 50.000 lux to 200.000 lux
     # dim marks: 1 before, 0 after
 
     """
   with_tool(() => {
-    write_file("hall", small_hall)
-    write_file("show", "cue c level=200\non k at=20\n")
+    write_file("hall", key_hall)
+    write_file("show", "cue c level=200\non key at=20\n")
     write_file("trims", "# Town hall")
     result = run_command("hall show trims --relight")
     write_file("trims", "# Town hall{result.stdout}")
@@ -1023,9 +959,9 @@ test "a relight that's added after a comment with no line ending keeps its first
 
 test "a relight that raises nothing starts with an empty line too" with scenarios {
   with_tool(() => {
-    write_file("hall", small_hall)
-    write_file("show", "cue c level=200\non k at=20\n")
-    write_file("trims", "trim c k at=90")
+    write_file("hall", key_hall)
+    write_file("show", "cue c level=200\non key at=20\n")
+    write_file("trims", "trim c key at=90")
     expect run_command("hall show trims --relight")
       == CommandResult { stdout: "\n# dim marks: 0 before, 0 after\n" }
   })
@@ -1079,13 +1015,13 @@ test "a report says that a trim lights a lamp that its cue has dropped" with sce
   expected = """
     Cue c: 0 of 1 mark below 200 lux
       A  a    200.000 lux
-      Trimmed: k is set to 80% in place of 0%
+      Trimmed: key is set to 80% in place of 0%
 
     """
   with_tool(() => {
-    write_file("hall", small_hall)
+    write_file("hall", key_hall)
     write_file("show", "cue c level=200\n")
-    write_file("trims", "trim c k at=80 # was 20\n")
+    write_file("trims", "trim c key at=80 # was 20\n")
     expect run_command("hall show trims --brief") == CommandResult { stdout: expected }
   })
 }
@@ -1189,19 +1125,19 @@ test "a dim band that no mark stands in doesn't change the verdict" with scenari
 
 test "a lamp under the stage is refused, even if no cue uses it" with scenarios {
   rig = """
-    lamp k at=0,3,5.6 aim=a beam=20 candela=4000
+    lamp key at=0,3,5.6 aim=a beam=20 candela=4000
     lamp spare at=4,0,-0.001 aim=a beam=20 candela=4000
     """
   with_tool(() => {
-    write_file("hall", small_hall.replace("at=0,3,5.6", "at=0,3,-2.4"))
-    write_file("show", "cue c level=200\non k\n")
+    write_file("hall", key_hall.replace("at=0,3,5.6", "at=0,3,-2.4"))
+    write_file("show", "cue c level=200\non key\n")
     for options in ["--brief", "--out plans", "--relight"] {
       expect run_command("hall show {options}")
-        == refused("hall:3: the lamp 'k' is under the floor")
+        == refused("hall:3: the lamp 'key' is under the floor")
     }
 
     write_file("hall", rig)
-    write_file("show", "stage width=8 depth=6\nmark a at=0,3\ncue c level=200\non k\n")
+    write_file("show", "stage width=8 depth=6\nmark a at=0,3\ncue c level=200\non key\n")
     expect run_command("hall show --brief")
       == refused("hall:2: the lamp 'spare' is under the floor")
     expect files_besides(["hall", "show"]) == []
