@@ -62,3 +62,16 @@ pub const trio_trims = """
   trim day spot at=60
   trim dusk side spot at=25
   """
+
+// The cells are 100 mm by 200 mm. The lamp is 1 m above the faces, so x meters out it gives
+// 1000 / (1 + x²) lux: twice the level at 0.5 m, the level at 1.22 m, and half of it at 2 m.
+pub const strip = """
+  stage width=7.6 depth=0.2 face=1.2
+  lamp a at=0,0.1,2.2 aim=0,0.1,0 beam=140 candela=1000
+  mark near at=1,0.1
+  mark far at=-3,0.1
+  mark unused at=3,0.1
+  cue one level=400
+    on a
+    marks far near
+  """
