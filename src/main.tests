@@ -1,7 +1,7 @@
 // Runs the real main on a simulated machine. This file has the helpers for that, and tests reading
 // the input and losing the output. The tests of each feature are in end_to_end/.
 import server/scenarios { CommandResult, run_command, start_command, write_file }
-import ./end_to_end/plots { bare_hall, hall, key_hall, show }
+import ./end_to_end/plots { bare_hall, hall, key_and_fill_hall, key_and_fill_show, key_hall, show }
 
 // Runs a scene on a machine that has the tool, and no file until the scene writes one.
 pub fn with_tool(scene: fn()) { scenarios.run(main, autostart: false, scene) }
@@ -35,6 +35,16 @@ test "a mark below a comment is still checked when the lines end with CR alone" 
   })
 }
 
+test "a file may start with a byte-order mark, and mix its line endings" with scenarios {
+  mixed = "\u{feff}# Town hall\rstage width=8 depth=6\r\nmark a at=0,3 # center\u{2028}"
+    + "lamp k at=0,3,1.65 aim=a beam=20 candela=1\rcue c level=100\ron k"
+  with_tool(() => {
+    write_file("mixed", mixed)
+    expect run_command("mixed --brief")
+      == CommandResult { stdout: "Cue c: 0 of 1 mark below 100 lux\n  A  a    100.000 lux\n" }
+  })
+}
+
 test "bad input is refused before anything is printed" with scenarios {
   with_tool(() => {
     write_file("hall", hall)
@@ -44,6 +54,23 @@ test "bad input is refused before anything is printed" with scenarios {
     expect run_command("hall show -c dawn") == refused("there's no cue named 'dawn'")
     expect run_command("").exit_code == 2
     expect run_command("--help").stdout.contains("usage")
+  })
+}
+
+test "a hold in a file of trims is refused, since it has no cue" with scenarios {
+  with_tool(() => {
+    write_file("hall", key_and_fill_hall)
+    write_file("show", key_and_fill_show)
+    write_file("trims", "trim day key at=40\nhold key\n")
+    expect run_command("hall show trims --brief") == refused("trims:2: 'hold' has to follow a cue")
+  })
+}
+
+test "cues whose names differ only in case are refused" with scenarios {
+  with_tool(() => {
+    write_file("hall", key_and_fill_hall)
+    write_file("show", "{key_and_fill_show}cue Day level=100\n")
+    expect run_command("hall show --brief") == refused("show:6: there's already a cue named 'day'")
   })
 }
 

@@ -9,7 +9,7 @@ import ../reader
 import ../samples
 import ../space { Point }
 import ../statement { statements_of }
-import ./plots { bare_hall, hall, show, strip }
+import ./plots { bare_hall, hall, key_and_fill_hall, show, strip }
 
 test "the file that's saved is the cue's picture, at the size and exposure asked for"
     with scenarios {
@@ -198,5 +198,21 @@ test "a picture that can't be saved is reported, and never replaces an input" wi
     result = run_command("{each("hall cue-dusk.png", "cue-dusk.png hall")} --size 200 --out .")
     expect result.exit_code == 2 and result.stderr.contains("would replace cue-dusk.png")
     expect read_file("cue-dusk.png") == show
+  })
+}
+
+test "an input that's where a picture would go is left as it was, after the cue's report"
+    with scenarios {
+  cue = "cue c level=200\n  on key\n"
+  with_tool(() => {
+    write_file("hall", key_and_fill_hall)
+    write_file("plans/cue-c.png", cue)
+    expect run_command("hall plans/cue-c.png --brief --out plans") == CommandResult {
+      exit_code: 2,
+      stdout: "Cue c: 0 of 1 mark below 200 lux\n  A  a    200.000 lux\n",
+      stderr: "pools: the picture of cue c would replace plans/cue-c.png\n",
+    }
+
+    expect read_file("plans/cue-c.png") == cue
   })
 }

@@ -34,6 +34,18 @@ pub const key_hall = """
   lamp key at=0,3,5.6 aim=a beam=20 candela=4000
   """
 
+// At its max, key gives the mark 200 lux, and fill gives it 100.
+pub const key_and_fill_hall = "{key_hall} max=80\nlamp fill at=0,3,5.6 aim=a beam=20 candela=1600\n"
+
+pub const key_and_fill_show = """
+  cue day level=250
+    on key at=10
+  cue noon level=300.001
+    on key
+    on fill at=10
+
+  """
+
 // Each lamp is 4 m above one of the trio's marks, which are 3 m apart.
 pub const trio_hall = """
   stage width=8 depth=6

@@ -6,7 +6,7 @@ import ../plot { Cue, Plot }
 import ../reader
 import ../samples
 import ../statement { Number, statements_of }
-import ./plots { key_hall, trio_hall, trio_marks, trio_show }
+import ./plots { key_and_fill_hall, key_and_fill_show, key_hall, trio_hall, trio_marks, trio_show }
 
 test "a relight prints trims that light the show once they're added to it" with scenarios {
   proposal = """
@@ -168,6 +168,42 @@ test "a relight raises no lamp past its max, and says what that leaves out of re
   with_tool(() => {
     write_file("plot", "{key_hall} max=80\n{rig}")
     expect run_command("plot --relight") == CommandResult { exit_code: 1, stdout: expected }
+  })
+}
+
+test "a relight says what a lamp ran at, where a report says what its cue sets" with scenarios {
+  trims = "trim day key at=40\ntrim day fill at=5\n"
+  proposal = """
+
+    trim day fill at=50 # was 5
+    trim day key at=80 # was 40
+    # day: a goes from 105.000 lux to 250.000 lux
+    # noon: a stays dim at 210.000 lux, and can reach only 300.000 lux
+    # dim marks: 2 before, 1 after
+
+    """
+  relit = """
+    Cue day: 0 of 1 mark below 250 lux
+      A  a    250.000 lux
+      Trimmed: fill is set to 50% in place of 0%
+      Trimmed: key is set to 80% in place of 10%
+
+    Cue noon: 1 of 1 mark below 300.001 lux
+      A  a    210.000 lux  DIM, 90.001 lux short
+           key  gives 200.000 lux at its max of 80%
+           fill gives 10.000 lux at 10%, and would give 100.000 lux at full
+
+    """
+  with_tool(() => {
+    write_file("hall", key_and_fill_hall)
+    write_file("show", key_and_fill_show)
+    write_file("trims", trims)
+    expect run_command("hall show trims --relight")
+      == CommandResult { exit_code: 1, stdout: proposal }
+
+    write_file("trims", "{trims}{proposal}")
+    expect run_command("hall show trims --brief --cue noon --cue day")
+      == CommandResult { exit_code: 1, stdout: relit }
   })
 }
 

@@ -29,6 +29,34 @@ test "dim marks are listed with the lamps that reach them" with scenarios {
   })
 }
 
+test "a cue lists each of its marks once, in the order that it names them" with scenarios {
+  colored = """
+    stage width=8 depth=8 face=1.2
+    mark center at=0,4
+    mark back at=0,7
+    mark side at=3,4
+    lamp red at=0,4,5.2 aim=center beam=90 candela=16000 color=ff0000 top=10
+    lamp blue at=0,4,5.2 aim=center beam=90 candela=16000 color=#0000FF top=10,90
+    cue dusk level=150
+      on red blue
+      marks side back
+      marks center side
+    """
+  expected = """
+    Cue dusk: 2 of 3 marks below 150 lux
+      A  side      136.064 lux  DIM, 13.936 lux short
+           red gives 136.064 lux at full
+      B  back       46.208 lux  DIM, 103.792 lux short
+           blue gives 46.208 lux at full
+      C  center    284.800 lux
+
+    """
+  with_tool(() => {
+    write_file("colored", colored)
+    expect run_command("colored --brief") == CommandResult { exit_code: 1, stdout: expected }
+  })
+}
+
 test "a plan is drawn against its cue's level, with its cue's marks" with scenarios {
   expected = """
     Cue one: 1 of 2 marks below 400 lux
@@ -44,6 +72,43 @@ test "a plan is drawn against its cue's level, with its cue's marks" with scenar
   with_tool(() => {
     write_file("strip", strip)
     expect run_command("strip") == CommandResult { exit_code: 1, stdout: expected }
+  })
+}
+
+test "a plan names the mark that it has no room for, and a level of 0 flags nothing"
+    with scenarios {
+  close = """
+    stage width=7.6 depth=0.2
+    mark lit at=0.05,0.1
+    mark dim at=0.15,0.1
+    lamp k at=0.05,0.1,5.6 aim=lit beam=2 candela=4000
+    cue spot level=200
+      on k
+    cue dark level=0
+      marks dim
+    """
+  expected = """
+    Cue spot: 1 of 2 marks below 200 lux
+      +----------------------------------------------------------------------------+
+      |                                      !B!                                   |
+      +----------------------------------------------------------------------------+
+      blank: no light   . :  below the level   + #  at it or above   !A!  a dim mark
+      too near another mark to draw: (A)
+      A  lit    250.000 lux
+      B  dim      0.000 lux  DIM, 200.000 lux short
+           no lamp reaches it
+
+    Cue dark: 0 of 1 mark below 0 lux
+      +----------------------------------------------------------------------------+
+      |                                      (A)                                   |
+      +----------------------------------------------------------------------------+
+      blank: no light   . :  below the level   + #  at it or above   !A!  a dim mark
+      A  dim      0.000 lux
+
+    """
+  with_tool(() => {
+    write_file("close", close)
+    expect run_command("close") == CommandResult { exit_code: 1, stdout: expected }
   })
 }
 
