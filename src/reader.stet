@@ -390,11 +390,11 @@ fn cues_of(statements: [Statement], lamp_names: Names, mark_names: Names) -> Lis
       }
       :marks => {
         check_in_cue(statement, last_cue_file)
-        add_marks(edit cues[cues.size - 1], statement, mark_names)
+        add_places(edit cues[cues.size - 1].marks, statement, mark_names)
       }
       :hold => {
         check_in_cue(statement, last_cue_file)
-        add_holds(edit cues[cues.size - 1].holds, statement, lamp_names)
+        add_places(edit cues[cues.size - 1].holds, statement, lamp_names)
       }
     }
   }
@@ -414,21 +414,12 @@ fn check_in_cue(statement: Statement, last_cue_file: Text?) {
   }
 }
 
-fn add_marks(edit cue: Cue, statement: Statement, mark_names: Names) {
-  claim if succeeds { has_marks(cue, statement.names, mark_names) }
-  claim every place in old cue.marks { cue.marks.has(place) }
-  claim identical(cue, Cue { ..old cue, marks: cue.marks })
-
-  statement.allow([])
-  for name in statement.names { cue.marks.add(mark_names.find(name, statement)) }
-}
-
 fn turn_on(edit cue: Cue, statement: Statement, lamp_names: Names) {
   proved require statement.keyword is :on
   claim if succeeds { has_lamps(cue, statement, lamp_names) }
   claim every place, percent in old cue.percents { cue.percents.get(place) == percent }
   claim every place, _ in cue.percents {
-    (old cue.percents).has(place) or names_lamp(statement, place, lamp_names)
+    (old cue.percents).has(place) or is_named(place, statement.names, lamp_names)
   }
 
   claim identical(cue, Cue { ..old cue, percents: cue.percents })
@@ -444,15 +435,16 @@ fn turn_on(edit cue: Cue, statement: Statement, lamp_names: Names) {
   }
 }
 
-fn add_holds(edit holds: Set<Size>, statement: Statement, lamp_names: Names) {
-  claim if succeeds { has_places(holds, statement.names, lamp_names) }
-  claim every place in old holds { holds.has(place) }
-  claim every place in holds {
-    (old holds).has(place) or is_named(place, statement.names, lamp_names)
+// Adds the marks of a `marks` line to a set, or the lamps of a `hold` line.
+fn add_places(edit places: Set<Size>, statement: Statement, names: Names) {
+  claim if succeeds { has_places(places, statement.names, names) }
+  claim every place in old places { places.has(place) }
+  claim every place in places {
+    (old places).has(place) or is_named(place, statement.names, names)
   }
 
   statement.allow([])
-  for name in statement.names { holds.add(lamp_names.find(name, statement)) }
+  for name in statement.names { places.add(names.find(name, statement)) }
 }
 
 fn add_trims(edit cues: List<Cue>, statements: [Statement], lamp_names: Names) {

@@ -7,10 +7,12 @@ spec fn lead_to(names: Names, listed: [Text]) -> Bool {
     and every name, place in names.places { listed.get(place) == name }
 }
 
-spec fn has_marks(cue: Cue, wanted: [Text], mark_names: Names) -> Bool {
-  every name in wanted {
-    mark_names.places.get(name) is some(place) and cue.marks.has(place)
-  }
+spec fn has_places(places: Set<Size>, wanted: [Text], names: Names) -> Bool {
+  every name in wanted { names.places.get(name) is some(place) and places.has(place) }
+}
+
+spec fn is_named(place: Int, listed: [Text], names: Names) -> Bool {
+  any name in listed { names.places.get(name) is some(found) and found == place }
 }
 
 // Every `marks` line before `end` has been added to its cue.
@@ -18,7 +20,7 @@ spec fn keep_marks(cues: [Cue], statements: [Statement], end: Int, mark_names: N
   0 <= end <= statements.size and every at in 0..end {
     if statements[at].keyword is :marks {
       cues.get(cue_above(statements, at)) is some(cue)
-        and has_marks(cue, statements[at].names, mark_names)
+        and has_places(cue.marks, statements[at].names, mark_names)
     }
   }
 }
@@ -28,12 +30,6 @@ spec fn has_lamps(cue: Cue, statement: Statement, lamp_names: Names) -> Bool {
     lamp_names.places.get(name) is some(place)
       and cue.percents.get(place) is some(percent)
       and is_on_at(statement, percent)
-  }
-}
-
-spec fn names_lamp(statement: Statement, place: Int, lamp_names: Names) -> Bool {
-  statement.keyword is :on and any name in statement.names {
-    lamp_names.places.get(name) is some(found) and found == place
   }
 }
 
@@ -49,18 +45,12 @@ spec fn keep_lamps(cues: [Cue], statements: [Statement], end: Int, lamp_names: N
     and every i, cue in cues {
       every place, _ in cue.percents {
         any at in 0..end {
-          cue_above(statements, at) == i and names_lamp(statements[at], place, lamp_names)
+          statements[at].keyword is :on
+            and cue_above(statements, at) == i
+            and is_named(place, statements[at].names, lamp_names)
         }
       }
     }
-}
-
-spec fn has_places(places: Set<Size>, wanted: [Text], names: Names) -> Bool {
-  every name in wanted { names.places.get(name) is some(place) and places.has(place) }
-}
-
-spec fn is_named(place: Int, listed: [Text], names: Names) -> Bool {
-  any name in listed { names.places.get(name) is some(found) and found == place }
 }
 
 // The cues hold the lamps of the `hold` lines before `end`, and no others.
