@@ -65,25 +65,6 @@ spec fn is_at_most(statement: Statement, percent: Int) -> Bool {
   statement.setting("at") is some(text) and text.to_int() is some(written) and written <= percent
 }
 
-// The lamps are those of the `lamp` lines before `end`, in order.
-spec fn keep_maxes(lamps: [Lamp], statements: [Statement], end: Int) -> Bool {
-  0 <= end <= statements.size and every at in 0..end {
-    if statements[at].keyword is :lamp {
-      lamps.get(statements[..at].count(statement => statement.keyword is :lamp)) is some(lamp)
-        and is_line_of(statements[at], lamp)
-    }
-  }
-}
-
-// Each cue that names any marks has a `marks` line before `end`.
-spec fn need_marks_lines(cues: [Cue], statements: [Statement], end: Int) -> Bool {
-  0 <= end <= statements.size and every i, cue in cues {
-    cue.marks.is_empty() or any at in 0..end {
-      statements[at].keyword is :marks and cue_above(statements, at) == i
-    }
-  }
-}
-
 pub fn plot_of(statements: [Statement]) -> Plot {
   // No mark, lamp or cue is dropped.
   claim if succeeds {
@@ -95,7 +76,7 @@ pub fn plot_of(statements: [Statement]) -> Plot {
   claim if succeeds { not result.marks.is_empty() }
 
   // Each lamp has the name and the max that its line gives it.
-  claim if succeeds { keep_maxes(result.lamps, statements, statements.size) }
+  claim if succeeds { keep_lamp_lines(result.lamps, statements, statements.size) }
 
   // No lamp is below any part of the stage.
   claim if succeeds {
@@ -211,7 +192,7 @@ pub fn plot_of(statements: [Statement]) -> Plot {
   for at, statement in statements {
     invariant lead_to(lamp_names, lamps.map(lamp => lamp.name))
     invariant lamps.size == statements[..at].count(each => each.keyword is :lamp)
-    invariant keep_maxes(lamps, statements, at)
+    invariant keep_lamp_lines(lamps, statements, at)
     invariant every lamp in lamps { is_clear_of_floor(lamp.cone.apex, stage) }
 
     if statement.keyword is not :lamp { continue }
@@ -352,9 +333,18 @@ fn cues_of(statements: [Statement], lamp_names: Names, mark_names: Names) -> Lis
   }
 
   claim if succeeds { need_marks_lines(result, statements, statements.size) }
-  claim if succeeds { keep_marks(result, statements, statements.size, mark_names) }
-  claim if succeeds { keep_lamps(result, statements, statements.size, lamp_names) }
-  claim if succeeds { keep_holds(result, statements, statements.size, lamp_names) }
+  claim if succeeds {
+    keep_marks_lines(result, statements, statements.size, mark_names)
+  }
+
+  claim if succeeds {
+    keep_on_lines(result, statements, statements.size, lamp_names)
+  }
+
+  claim if succeeds {
+    keep_hold_lines(result, statements, statements.size, lamp_names)
+  }
+
   claim if succeeds {
     every cue in result { cue.trims.is_empty() }
   }
@@ -363,9 +353,9 @@ fn cues_of(statements: [Statement], lamp_names: Names, mark_names: Names) -> Lis
   for at, statement in statements {
     invariant cues.size == cue_above(statements, at) + 1
     invariant need_marks_lines(cues, statements, at)
-    invariant keep_marks(cues, statements, at, mark_names)
-    invariant keep_lamps(cues, statements, at, lamp_names)
-    invariant keep_holds(cues, statements, at, lamp_names)
+    invariant keep_marks_lines(cues, statements, at, mark_names)
+    invariant keep_on_lines(cues, statements, at, lamp_names)
+    invariant keep_hold_lines(cues, statements, at, lamp_names)
     invariant every cue in cues { cue.trims.is_empty() }
 
     match statement.keyword {
@@ -416,7 +406,7 @@ fn check_in_cue(statement: Statement, last_cue_file: Text?) {
 
 fn turn_on(edit cue: Cue, statement: Statement, lamp_names: Names) {
   proved require statement.keyword is :on
-  claim if succeeds { has_lamps(cue, statement, lamp_names) }
+  claim if succeeds { has_percents(cue, statement, lamp_names) }
   claim every place, percent in old cue.percents { cue.percents.get(place) == percent }
   claim every place, _ in cue.percents {
     (old cue.percents).has(place) or is_named(place, statement.names, lamp_names)
@@ -450,7 +440,10 @@ fn add_places(edit places: Set<Size>, statement: Statement, names: Names) {
 fn add_trims(edit cues: List<Cue>, statements: [Statement], lamp_names: Names) {
   proved require every cue in cues { cue.trims.is_empty() }
   claim differ_in_trims_alone(cues, old cues)
-  claim if succeeds { keep_trims(cues, statements, statements.size, lamp_names) }
+  claim if succeeds {
+    keep_trim_lines(cues, statements, statements.size, lamp_names)
+  }
+
   claim if succeeds { need_trim_lines(cues, statements, lamp_names) }
 
   var cue_names = Names { kind: :cue }
@@ -463,7 +456,7 @@ fn add_trims(edit cues: List<Cue>, statements: [Statement], lamp_names: Names) {
   }
 
   for at, statement in statements {
-    invariant keep_trims(cues, statements, at, lamp_names)
+    invariant keep_trim_lines(cues, statements, at, lamp_names)
     invariant need_trim_lines(cues, statements, lamp_names)
 
     if statement.keyword is not :trim { continue }

@@ -1,4 +1,5 @@
-// What the reader knows about its cues, part of the way through a plot.
+// What the reader knows, part of the way through a plot. Each `keep_` or `need_` function is named
+// for the keyword of the lines that it's about.
 part of reader
 
 // Each name leads to its own place in the list.
@@ -15,8 +16,23 @@ spec fn is_named(place: Int, listed: [Text], names: Names) -> Bool {
   any name in listed { names.places.get(name) is some(found) and found == place }
 }
 
+// The lamps are those of the `lamp` lines before `end`, in order.
+spec fn keep_lamp_lines(lamps: [Lamp], statements: [Statement], end: Int) -> Bool {
+  0 <= end <= statements.size and every at in 0..end {
+    if statements[at].keyword is :lamp {
+      lamps.get(statements[..at].count(statement => statement.keyword is :lamp)) is some(lamp)
+        and is_line_of(statements[at], lamp)
+    }
+  }
+}
+
 // Every `marks` line before `end` has been added to its cue.
-spec fn keep_marks(cues: [Cue], statements: [Statement], end: Int, mark_names: Names) -> Bool {
+spec fn keep_marks_lines(
+  cues: [Cue],
+  statements: [Statement],
+  end: Int,
+  mark_names: Names,
+) -> Bool {
   0 <= end <= statements.size and every at in 0..end {
     if statements[at].keyword is :marks {
       cues.get(cue_above(statements, at)) is some(cue)
@@ -25,7 +41,16 @@ spec fn keep_marks(cues: [Cue], statements: [Statement], end: Int, mark_names: N
   }
 }
 
-spec fn has_lamps(cue: Cue, statement: Statement, lamp_names: Names) -> Bool {
+// Each cue that names any marks has a `marks` line before `end`.
+spec fn need_marks_lines(cues: [Cue], statements: [Statement], end: Int) -> Bool {
+  0 <= end <= statements.size and every i, cue in cues {
+    cue.marks.is_empty() or any at in 0..end {
+      statements[at].keyword is :marks and cue_above(statements, at) == i
+    }
+  }
+}
+
+spec fn has_percents(cue: Cue, statement: Statement, lamp_names: Names) -> Bool {
   every name in statement.names {
     lamp_names.places.get(name) is some(place)
       and cue.percents.get(place) is some(percent)
@@ -34,12 +59,12 @@ spec fn has_lamps(cue: Cue, statement: Statement, lamp_names: Names) -> Bool {
 }
 
 // The cues have the lamps of the `on` lines before `end`, and no others.
-spec fn keep_lamps(cues: [Cue], statements: [Statement], end: Int, lamp_names: Names) -> Bool {
+spec fn keep_on_lines(cues: [Cue], statements: [Statement], end: Int, lamp_names: Names) -> Bool {
   0 <= end <= statements.size
     and every at in 0..end {
       if statements[at].keyword is :on {
         cues.get(cue_above(statements, at)) is some(cue)
-          and has_lamps(cue, statements[at], lamp_names)
+          and has_percents(cue, statements[at], lamp_names)
       }
     }
     and every i, cue in cues {
@@ -54,7 +79,7 @@ spec fn keep_lamps(cues: [Cue], statements: [Statement], end: Int, lamp_names: N
 }
 
 // The cues hold the lamps of the `hold` lines before `end`, and no others.
-spec fn keep_holds(cues: [Cue], statements: [Statement], end: Int, lamp_names: Names) -> Bool {
+spec fn keep_hold_lines(cues: [Cue], statements: [Statement], end: Int, lamp_names: Names) -> Bool {
   0 <= end <= statements.size
     and every at in 0..end {
       if statements[at].keyword is :hold {
@@ -93,7 +118,7 @@ spec fn gives_trim(statement: Statement, place: Int, percent: Int, lamp_names: N
 }
 
 // Every `trim` line before `end` has been added to its cue.
-spec fn keep_trims(cues: [Cue], statements: [Statement], end: Int, lamp_names: Names) -> Bool {
+spec fn keep_trim_lines(cues: [Cue], statements: [Statement], end: Int, lamp_names: Names) -> Bool {
   0 <= end <= statements.size and every at in 0..end {
     if statements[at].keyword is :trim {
       any cue in cues {
