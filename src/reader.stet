@@ -178,32 +178,8 @@ pub fn plot_of(statements: [Statement]) -> Plot {
   }
 
   stage = stage_of(statements)
-
-  var marks = List<Mark>(), mark_names = Names { kind: :mark }
-  for statement in statements {
-    invariant lead_to(mark_names, marks.map(mark => mark.name))
-
-    if statement.keyword is not :mark { continue }
-    mark_names.add(statement.only_name(), statement)
-    marks.push(mark_of(statement, stage))
-  }
-
-  var lamps = List<Lamp>(), lamp_names = Names { kind: :lamp }
-  for at, statement in statements {
-    invariant lead_to(lamp_names, lamps.map(lamp => lamp.name))
-    invariant lamps.size == statements[..at].count(each => each.keyword is :lamp)
-    invariant keep_lamp_lines(lamps, statements, at)
-    invariant every lamp in lamps { is_clear_of_floor(lamp.cone.apex, stage) }
-
-    if statement.keyword is not :lamp { continue }
-    if lamps.size == max_lamps {
-      fail statement.mistake("a plot can't have over a million lamps")
-    }
-
-    lamp_names.add(statement.only_name(), statement)
-    lamps.push(lamp_of(statement, stage, marks, mark_names))
-  }
-
+  (marks, mark_names) = marks_of(statements, stage)
+  (lamps, lamp_names) = lamps_of(statements, stage, marks, mark_names)
   var cues = cues_of(statements, lamp_names, mark_names)
   add_trims(edit cues, statements, lamp_names)
 
@@ -234,6 +210,25 @@ fn is_on_stage(x: Coordinate, y: Coordinate, stage: Stage) -> Bool {
   2 * x.abs() <= stage.width and 0 <= y <= stage.depth
 }
 
+fn marks_of(statements: [Statement], stage: Stage) -> (List<Mark>, Names) {
+  claim if succeeds {
+    (marks, names) = result
+    marks.size == statements.count(statement => statement.keyword is :mark)
+      and lead_to(names, marks.map(mark => mark.name))
+  }
+
+  var marks = List<Mark>(), names = Names { kind: :mark }
+  for statement in statements {
+    invariant lead_to(names, marks.map(mark => mark.name))
+
+    if statement.keyword is not :mark { continue }
+    names.add(statement.only_name(), statement)
+    marks.push(mark_of(statement, stage))
+  }
+
+  (marks, names)
+}
+
 fn mark_of(statement: Statement, stage: Stage) -> Mark {
   statement.allow(["at"])
   [x, y] = coordinates(statement, "at") else fail statement.mistake("a mark needs at=X,Y")
@@ -257,6 +252,39 @@ fn coordinates(statement: Statement, key: Str) -> List<Coordinate> {
 fn point_of(statement: Statement, key: Str) -> Point {
   [x, y, z] = coordinates(statement, key) else fail statement.mistake("a lamp needs {key}=X,Y,Z")
   Point { x, y, z }
+}
+
+fn lamps_of(
+  statements: [Statement],
+  stage: Stage,
+  marks: [Mark],
+  mark_names: Names,
+) -> (List<Lamp>, Names) {
+  claim if succeeds {
+    (lamps, names) = result
+    lamps.size == statements.count(statement => statement.keyword is :lamp)
+      and lead_to(names, lamps.map(lamp => lamp.name))
+      and keep_lamp_lines(lamps, statements, statements.size)
+      and every lamp in lamps { is_clear_of_floor(lamp.cone.apex, stage) }
+  }
+
+  var lamps = List<Lamp>(), names = Names { kind: :lamp }
+  for at, statement in statements {
+    invariant lead_to(names, lamps.map(lamp => lamp.name))
+    invariant lamps.size == statements[..at].count(each => each.keyword is :lamp)
+    invariant keep_lamp_lines(lamps, statements, at)
+    invariant every lamp in lamps { is_clear_of_floor(lamp.cone.apex, stage) }
+
+    if statement.keyword is not :lamp { continue }
+    if lamps.size == max_lamps {
+      fail statement.mistake("a plot can't have over a million lamps")
+    }
+
+    names.add(statement.only_name(), statement)
+    lamps.push(lamp_of(statement, stage, marks, mark_names))
+  }
+
+  (lamps, names)
 }
 
 fn lamp_of(statement: Statement, stage: Stage, marks: [Mark], mark_names: Names) -> Lamp {
