@@ -389,22 +389,12 @@ fn cues_of(statements: [Statement], lamp_names: Names, mark_names: Names) -> Lis
     match statement.keyword {
       :stage | :mark | :lamp | :trim => {}
       :cue => {
-        statement.allow(["level"])
-
-        // A cue names its picture's file, and some disks ignore case.
-        name = statement.only_name()
-        key = unicode.name_key(name)
-        if names_by_key.get(key) is some(earlier) {
-          fail statement.mistake("there's already a cue named '{earlier}'")
-        }
-
-        names_by_key[key] = name
-        cues.push(Cue { name, level: statement.number("level", 0, 1_000_000).units })
+        cues.push(cue_of(statement, edit names_by_key))
         last_cue_file = statement.place.file
       }
       :on => {
         check_in_cue(statement, last_cue_file)
-        turn_on(edit cues[cues.size - 1], statement, lamp_names)
+        turn_on(edit cues[cues.size - 1].percents, statement, lamp_names)
       }
       :marks => {
         check_in_cue(statement, last_cue_file)
@@ -421,6 +411,20 @@ fn cues_of(statements: [Statement], lamp_names: Names, mark_names: Names) -> Lis
   cues
 }
 
+// A cue names its picture's file, and some disks ignore case. So `names_by_key` has each name
+// that's taken, under a key that ignores case too.
+fn cue_of(statement: Statement, edit names_by_key: Map<Text, Text>) -> Cue {
+  statement.allow(["level"])
+  name = statement.only_name()
+  key = unicode.name_key(name)
+  if names_by_key.get(key) is some(earlier) {
+    fail statement.mistake("there's already a cue named '{earlier}'")
+  }
+
+  names_by_key[key] = name
+  Cue { name, level: statement.number("level", 0, 1_000_000).units }
+}
+
 fn check_in_cue(statement: Statement, last_cue_file: Text?) {
   keyword = statement.keyword.name
   if last_cue_file != statement.place.file {
@@ -432,15 +436,13 @@ fn check_in_cue(statement: Statement, last_cue_file: Text?) {
   }
 }
 
-fn turn_on(edit cue: Cue, statement: Statement, lamp_names: Names) {
+fn turn_on(edit percents: Map<Size, Percent>, statement: Statement, lamp_names: Names) {
   proved require statement.keyword is :on
-  claim if succeeds { has_percents(cue, statement, lamp_names) }
-  claim every place, percent in old cue.percents { cue.percents.get(place) == percent }
-  claim every place, _ in cue.percents {
-    (old cue.percents).has(place) or is_named(place, statement.names, lamp_names)
+  claim if succeeds { has_percents(percents, statement, lamp_names) }
+  claim every place, percent in old percents { percents.get(place) == percent }
+  claim every place, _ in percents {
+    (old percents).has(place) or is_named(place, statement.names, lamp_names)
   }
-
-  claim identical(cue, Cue { ..old cue, percents: cue.percents })
 
   statement.allow(["at"])
   percent = percent_or_full(statement, "at")
@@ -448,8 +450,8 @@ fn turn_on(edit cue: Cue, statement: Statement, lamp_names: Names) {
     lamp = lamp_names.find(name, statement)
 
     // If the later line won, the order of the lines would change the light.
-    if cue.percents.has(lamp) { fail statement.mistake("this cue has already set '{name}'") }
-    cue.percents[lamp] = percent
+    if percents.has(lamp) { fail statement.mistake("this cue has already set '{name}'") }
+    percents[lamp] = percent
   }
 }
 

@@ -50,10 +50,14 @@ spec fn need_marks_lines(cues: [Cue], statements: [Statement], end: Int) -> Bool
   }
 }
 
-spec fn has_percents(cue: Cue, statement: Statement, lamp_names: Names) -> Bool {
+spec fn has_percents(
+  percents: Map<Size, Percent>,
+  statement: Statement,
+  lamp_names: Names,
+) -> Bool {
   every name in statement.names {
     lamp_names.places.get(name) is some(place)
-      and cue.percents.get(place) is some(percent)
+      and percents.get(place) is some(percent)
       and is_on_at(statement, percent)
   }
 }
@@ -64,7 +68,7 @@ spec fn keep_on_lines(cues: [Cue], statements: [Statement], end: Int, lamp_names
     and every at in 0..end {
       if statements[at].keyword is :on {
         cues.get(cue_above(statements, at)) is some(cue)
-          and has_percents(cue, statements[at], lamp_names)
+          and has_percents(cue.percents, statements[at], lamp_names)
       }
     }
     and every i, cue in cues {
