@@ -180,7 +180,8 @@ pub fn plot_of(statements: [Statement]) -> Plot {
   stage = stage_of(statements)
   (marks, mark_names) = marks_of(statements, stage)
   (lamps, lamp_names) = lamps_of(statements, stage, marks, mark_names)
-  var cues = cues_of(statements, lamp_names, mark_names)
+  var cues = List<Cue>()
+  add_cues(edit cues, statements, lamp_names, mark_names)
   add_trims(edit cues, statements, lamp_names)
 
   // This comes last, since any other mistake says more.
@@ -355,29 +356,29 @@ fn percent_or_full(statement: Statement, key: Str) -> Percent {
   if statement.setting(key) is none { 100 } else { statement.whole_number(key, 100) }
 }
 
-fn cues_of(statements: [Statement], lamp_names: Names, mark_names: Names) -> List<Cue> {
+// The caller owns the list, since `stet build` can't fully optimize this loop if it makes its own.
+fn add_cues(edit cues: List<Cue>, statements: [Statement], lamp_names: Names, mark_names: Names) {
+  proved require cues.is_empty()
   claim if succeeds {
-    result.size == statements.count(statement => statement.keyword is :cue)
+    cues.size == statements.count(statement => statement.keyword is :cue)
   }
 
-  claim if succeeds { need_marks_lines(result, statements, statements.size) }
+  claim if succeeds { need_marks_lines(cues, statements, statements.size) }
   claim if succeeds {
-    keep_marks_lines(result, statements, statements.size, mark_names)
+    keep_marks_lines(cues, statements, statements.size, mark_names)
+  }
+
+  claim if succeeds { keep_on_lines(cues, statements, statements.size, lamp_names) }
+
+  claim if succeeds {
+    keep_hold_lines(cues, statements, statements.size, lamp_names)
   }
 
   claim if succeeds {
-    keep_on_lines(result, statements, statements.size, lamp_names)
+    every cue in cues { cue.trims.is_empty() }
   }
 
-  claim if succeeds {
-    keep_hold_lines(result, statements, statements.size, lamp_names)
-  }
-
-  claim if succeeds {
-    every cue in result { cue.trims.is_empty() }
-  }
-
-  var cues = List<Cue>(), names_by_key = Map<Text, Text>(), last_cue_file: Text? = none
+  var names_by_key = Map<Text, Text>(), last_cue_file: Text? = none
   for at, statement in statements {
     invariant cues.size == cue_above(statements, at) + 1
     invariant need_marks_lines(cues, statements, at)
@@ -408,7 +409,6 @@ fn cues_of(statements: [Statement], lamp_names: Names, mark_names: Names) -> Lis
   }
 
   if cues.is_empty() { fail Mistake { place: none, problem: "the plot has no cue" } }
-  cues
 }
 
 // A cue names its picture's file, and some disks ignore case. So `names_by_key` has each name
