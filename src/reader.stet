@@ -476,15 +476,7 @@ fn add_trims(edit cues: List<Cue>, statements: [Statement], lamp_names: Names) {
 
   claim if succeeds { need_trim_lines(cues, statements, lamp_names) }
 
-  var cue_names = Names { kind: :cue }
-  for place, cue in cues {
-    invariant every name, found in cue_names.places {
-      found < cues.size and cues[found].name == name
-    }
-
-    cue_names.places[cue.name] = place
-  }
-
+  cue_names = names_of_cues(cues)
   for at, statement in statements {
     invariant keep_trim_lines(cues, statements, at, lamp_names)
     invariant need_trim_lines(cues, statements, lamp_names)
@@ -496,6 +488,21 @@ fn add_trims(edit cues: List<Cue>, statements: [Statement], lamp_names: Names) {
 
     add_trim(edit cues[cue_names.find(statement.names[0], statement)].trims, statement, lamp_names)
   }
+}
+
+// `Names.add` is for a name that may be taken, and needs a line to blame. `cue_of` has already
+// refused those by a stricter rule, so this fills in the places directly.
+fn names_of_cues(cues: [Cue]) -> Names {
+  claim every name, place in result.places { place < cues.size and cues[place].name == name }
+
+  var names = Names { kind: :cue }
+  for place, cue in cues {
+    invariant every name, found in names.places { found < cues.size and cues[found].name == name }
+
+    names.places[cue.name] = place
+  }
+
+  names
 }
 
 fn add_trim(edit trims: Map<Size, Percent>, statement: Statement, lamp_names: Names) {
