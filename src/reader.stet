@@ -1,6 +1,6 @@
 // Builds a plot from its statements. They're taken a kind at a time, so a name can be used before
 // the line or the file that gives it.
-part proofs/reader
+part reader_specs, proofs/reader
 
 import codec
 import unicode
@@ -28,43 +28,6 @@ fn Names.find(self, name: Str, statement: Statement) -> Size {
   @places.get(name) else fail statement.mistake("there's no {@kind.name} named '{name}'")
 }
 
-// The place in the plot's list of the last cue that's above a statement.
-spec fn cue_above(statements: [Statement], at: Int) -> Int {
-  require 0 <= at <= statements.size
-
-  statements[..at].count(statement => statement.keyword is :cue) - 1
-}
-
-spec fn is_on_at(statement: Statement, percent: Int) -> Bool {
-  statement.keyword is :on
-    and if statement.setting("at") is some(text) {
-      text.to_int() == percent
-    } else {
-      percent == 100
-    }
-}
-
-spec fn is_line_of(statement: Statement, lamp: Lamp) -> Bool {
-  statement.names == [lamp.name]
-    and if statement.setting("max") is some(text) {
-      text.to_int() == lamp.max
-    } else {
-      lamp.max == 100
-    }
-}
-
-spec fn is_clear_of_floor(point: Point, stage: Stage) -> Bool {
-  point.z >= 0 or not (-stage.width <= 2 * point.x <= stage.width and 0 <= point.y <= stage.depth)
-}
-
-spec fn is_trim_at(statement: Statement, percent: Int) -> Bool {
-  statement.keyword is :trim and statement.setting("at") is some(text) and text.to_int() == percent
-}
-
-spec fn is_at_most(statement: Statement, percent: Int) -> Bool {
-  statement.setting("at") is some(text) and text.to_int() is some(written) and written <= percent
-}
-
 pub fn plot_of(statements: [Statement]) -> Plot {
   // No mark, lamp or cue is dropped.
   claim if succeeds {
@@ -83,99 +46,19 @@ pub fn plot_of(statements: [Statement]) -> Plot {
     every lamp in result.lamps { is_clear_of_floor(lamp.cone.apex, result.stage) }
   }
 
-  // A cue with no `marks` line names none, and so checks them all.
+  // A cue checks the marks that its lines name. With no such line it names none, and so checks all.
+  claim if succeeds { checks_named_marks(result, statements) }
   claim if succeeds { need_marks_lines(result.cues, statements, statements.size) }
 
-  // Every mark that a `marks` line names is checked in the cue above that line.
-  claim if succeeds {
-    every at, statement in statements {
-      if statement.keyword is :marks {
-        result.cues.get(cue_above(statements, at)) is some(cue) and every name in statement.names {
-          any place in cue.marks { result.marks.get(place) is some(mark) and mark.name == name }
-        }
-      }
-    }
-  }
+  // A cue sets and holds just the lamps that its lines name.
+  claim if succeeds { sets_named_lamps(result, statements) }
+  claim if succeeds { sets_no_other_lamp(result, statements) }
+  claim if succeeds { holds_named_lamps(result, statements) }
+  claim if succeeds { holds_no_other_lamp(result, statements) }
 
-  // Every lamp that an `on` line names is set as that line says, and no other lamp is set.
-  claim if succeeds {
-    every at, statement in statements {
-      if statement.keyword is :on {
-        result.cues.get(cue_above(statements, at)) is some(cue) and every name in statement.names {
-          any place, percent in cue.percents {
-            result.lamps.get(place) is some(lamp)
-              and lamp.name == name
-              and is_on_at(statement, percent)
-          }
-        }
-      }
-    }
-  }
-
-  claim if succeeds {
-    every i, cue in result.cues {
-      every place, _ in cue.percents {
-        result.lamps.get(place) is some(lamp) and any at, statement in statements {
-          statement.keyword is :on
-            and cue_above(statements, at) == i
-            and statement.names.has(lamp.name)
-        }
-      }
-    }
-  }
-
-  // A cue holds the lamps that its `hold` lines name, and no others.
-  claim if succeeds {
-    every at, statement in statements {
-      if statement.keyword is :hold {
-        result.cues.get(cue_above(statements, at)) is some(cue) and every name in statement.names {
-          any place in cue.holds { result.lamps.get(place) is some(lamp) and lamp.name == name }
-        }
-      }
-    }
-  }
-
-  claim if succeeds {
-    every i, cue in result.cues {
-      every place in cue.holds {
-        result.lamps.get(place) is some(lamp) and any at, statement in statements {
-          statement.keyword is :hold
-            and cue_above(statements, at) == i
-            and statement.names.has(lamp.name)
-        }
-      }
-    }
-  }
-
-  // The highest trim wins: a lamp is trimmed to at least what each line says, and to just what one
-  // of them says.
-  claim if succeeds {
-    every statement in statements {
-      if statement.keyword is :trim {
-        statement.names.size >= 2 and any cue in result.cues {
-          cue.name == statement.names[0] and every name in statement.names[1..] {
-            any place, percent in cue.trims {
-              result.lamps.get(place) is some(lamp)
-                and lamp.name == name
-                and is_at_most(statement, percent)
-            }
-          }
-        }
-      }
-    }
-  }
-
-  claim if succeeds {
-    every cue in result.cues {
-      every place, percent in cue.trims {
-        result.lamps.get(place) is some(lamp) and any statement in statements {
-          is_trim_at(statement, percent)
-            and statement.names.first() == cue.name
-            and statement.names[1..].has(lamp.name)
-        }
-      }
-    }
-  }
+  // The highest trim wins.
+  claim if succeeds { meets_every_trim(result, statements) }
+  claim if succeeds { has_no_other_trim(result, statements) }
 
   stage = stage_of(statements)
   (marks, mark_names) = marks_of(statements, stage)
