@@ -1,5 +1,6 @@
 // A picture in memory. What's drawn past its edges is cut off.
 import ./light { Color }
+import ./patch { Patch }
 import ./png
 
 pub data Canvas { width: Size, height: Size, pixels: List<u8> }
@@ -13,7 +14,8 @@ pub fn Canvas.new(width: Size, height: Size, color: Color) -> Canvas {
   Canvas { width, height, pixels }
 }
 
-pub fn Canvas.fill(edit self, left: Int, top: Int, width: Int, height: Int, color: Color) {
+pub fn Canvas.fill(edit self, patch: Patch, color: Color) {
+  Patch { left, top, width, height } = patch
   for y in max(top, 0)..min(top + height, @height) {
     for x in max(left, 0)..min(left + width, @width) {
       put_pixel(edit @pixels[..], y * @width + x, color)

@@ -2,6 +2,7 @@
 import text_search
 import ./canvas { Canvas }
 import ./light { Color }
+import ./patch { Patch }
 
 pub const height = 7
 
@@ -62,7 +63,8 @@ pub fn width_of(text: Str) -> Int { advance * text_search.fold(text).char_count(
 pub fn write(edit canvas: Canvas, text: Str, left: Int, top: Int, scale: Int, color: Color) {
   for i, letter in text_search.fold(text).char_list() {
     for (x, y) in glyphs.get(letter) else glyphs['?'] {
-      canvas.fill(left + (i * advance + x) * scale, top + y * scale, scale, scale, color)
+      (dot_left, dot_top) = (left + (i * advance + x) * scale, top + y * scale)
+      canvas.fill(Patch { left: dot_left, top: dot_top, width: scale, height: scale }, color)
     }
   }
 }

@@ -2,6 +2,7 @@
 import parallel
 import ./canvas { Canvas }
 import ./light { Color }
+import ./patch { Patch }
 
 // Light can have any color, so no one color would do for the outline. These are corners of the
 // color cube, and each pixel is only near one corner, so five pixels can't rule out all six.
@@ -35,7 +36,9 @@ pub fn draw(edit canvas: Canvas, left: Int, top: Int, is_lit: [List<Bool>]) {
   })
 
   for row, dots in rows {
-    for (x, color) in dots { canvas.fill(x, top + row, 1, 1, color) }
+    for (x, color) in dots {
+      canvas.fill(Patch { left: x, top: top + row, width: 1, height: 1 }, color)
+    }
   }
 }
 

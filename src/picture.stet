@@ -6,10 +6,11 @@ import ./grid { Grid }
 import ./light { Beam, Color }
 import ./meter { Reading }
 import ./outline
+import ./patch { Patch }
 import ./plot { Cue, Level, Stage }
 import ./raster
 import ./report
-import ./room { Patch, Room }
+import ./room { Room }
 import ./space { Point }
 
 // The most pixels along the stage's longer side.
@@ -90,18 +91,18 @@ fn draw_rulers(edit canvas: Canvas, layout: Layout, stage: Stage) {
   Layout { grid, scale, left, top, .. } = layout
   room = 30 * scale * grid.cell_width
   spacing = [1, 2, 5, 10, 20, 50].first_where(meters => 1000 * meters >= room) else 100
-  bottom = top + grid.rows
+  (bottom, tick) = (top + grid.rows, 4 * scale)
 
   reach = stage.width / 2000 / spacing * spacing
   for meters in -reach..=reach by spacing {
     x = left + grid.column_at(1000 * meters)
-    canvas.fill(x - scale / 2, bottom, scale, 4 * scale, frame)
+    canvas.fill(Patch { left: x - scale / 2, top: bottom, width: scale, height: tick }, frame)
     write_centered(edit canvas, "{meters}", x, bottom + 6 * scale, scale, frame)
   }
 
   for meters in 0..=stage.depth / 1000 by spacing {
     y = top + grid.row_at(1000 * meters)
-    canvas.fill(left - 4 * scale, y - scale / 2, 4 * scale, scale, frame)
+    canvas.fill(Patch { left: left - tick, top: y - scale / 2, width: tick, height: scale }, frame)
     start = left - (6 + font.width_of("{meters}")) * scale
     font.write(edit canvas, "{meters}", start, y - font.height * scale / 2, scale, frame)
   }
@@ -120,11 +121,11 @@ fn draw_marks(edit canvas: Canvas, layout: Layout, readings: [Reading], heading:
     (x, y) = layout.pixel_at(reading.mark.point)
     (edge, color) = cross_colors(reading)
     for bar in bars_of_cross(x, y, 11 * scale, 4 * scale) {
-      fill(edit canvas, bar, edge)
+      canvas.fill(bar, edge)
       obstacles.push(bar)
     }
 
-    for bar in bars_of_cross(x, y, 9 * scale, 2 * scale) { fill(edit canvas, bar, color) }
+    for bar in bars_of_cross(x, y, 9 * scale, 2 * scale) { canvas.fill(bar, color) }
   }
 
   var room = Room(obstacles)
@@ -153,10 +154,8 @@ fn draw_tag(edit canvas: Canvas, edit room: Room, layout: Layout, reading: Readi
 
 // The border takes at most the outer half of the space around a tag's lettering.
 fn draw_box(edit canvas: Canvas, patch: Patch, scale: Int, background: Color) {
-  Patch { left, top, width, height } = patch
-  border = scale.ceil_div(2)
-  fill(edit canvas, patch, ink)
-  canvas.fill(left + border, top + border, width - 2 * border, height - 2 * border, background)
+  canvas.fill(patch, ink)
+  canvas.fill(patch.grown_by(-scale.ceil_div(2)), background)
 }
 
 // Joins a cross to its tag. The gap between them is too narrow for any other tag, so the line needs
@@ -165,8 +164,8 @@ fn draw_line_to(edit canvas: Canvas, tag: Patch, layout: Layout, reading: Readin
   (x, y) = layout.pixel_at(reading.mark.point)
   (edge, color) = cross_colors(reading)
   scale = layout.scale
-  fill(edit canvas, bar_to(tag, x, y, 5 * scale, 3 * scale), edge)
-  fill(edit canvas, bar_to(tag, x, y, 4 * scale, scale), color)
+  canvas.fill(bar_to(tag, x, y, 5 * scale, 3 * scale), edge)
+  canvas.fill(bar_to(tag, x, y, 4 * scale, scale), color)
 }
 
 // A bar that starts `gap` pixels from a point, and runs straight to a tag.
@@ -205,14 +204,10 @@ fn bars_of_cross(x: Int, y: Int, length: Int, thickness: Int) -> [Patch; 2] {
   ]
 }
 
-fn fill(edit canvas: Canvas, patch: Patch, color: Color) {
-  canvas.fill(patch.left, patch.top, patch.width, patch.height, color)
-}
-
 fn draw_light(layout: Layout, beams: [Beam], level: Level, brighten: Stops) -> Canvas {
   Layout { grid, scale, left, top, width, height } = layout
   var canvas = Canvas(width, height, paper)
-  canvas.fill(left - scale, top - scale, grid.columns + 2 * scale, grid.rows + 2 * scale, frame)
+  canvas.fill(Patch { left, top, width: grid.columns, height: grid.rows }.grown_by(scale), frame)
 
   gain = gain_of(level, brighten)
   stride = 3 * width

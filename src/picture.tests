@@ -366,7 +366,7 @@ fn check_huddle(huddle: [Huddler], corner: Int, scale: Int) {
   heading = report.heading(cue, readings)
   heading_width = (6 * heading.size - 1) * scale
   heading_left = expected.width / 2 - heading_width / 2
-  expected.fill(0, 10 * scale, expected.width, 7 * scale, paper)
+  expected.fill(Patch { left: 0, top: 10 * scale, width: expected.width, height: 7 * scale }, paper)
   font.write(edit expected, heading, heading_left, 10 * scale, scale, ink)
   plain.add(heading_left - 2 * scale, 8 * scale, heading_width + 4 * scale, 11 * scale)
 
@@ -376,7 +376,7 @@ fn check_huddle(huddle: [Huddler], corner: Int, scale: Int) {
       if huddle[i].is_dim != is_dim { continue }
       for (long, thick, paint) in [(11, 4, outline), (9, 2, color)] {
         for (width, height) in [(long * scale, thick * scale), (thick * scale, long * scale)] {
-          expected.fill(x - width / 2, y - height / 2, width, height, paint)
+          expected.fill(Patch { left: x - width / 2, top: y - height / 2, width, height }, paint)
           plain.add(x - width / 2, y - height / 2, width, height)
         }
       }
@@ -407,12 +407,21 @@ fn check_huddle(huddle: [Huddler], corner: Int, scale: Int) {
       (edge, color) = if is_dim { (ink, alarm) } else { (paper, ink) }
       for (from, thick, paint) in [(5 * scale, 3 * scale, edge), (4 * scale, scale, color)] {
         if top == y + gap {
-          expected.fill(x - thick / 2, y + from, thick, gap - from, paint)
+          expected.fill(
+            Patch { left: x - thick / 2, top: y + from, width: thick, height: gap - from },
+            paint,
+          )
         } else if top == y - gap - height {
-          expected.fill(x - thick / 2, y - gap, thick, gap - from, paint)
+          expected.fill(
+            Patch { left: x - thick / 2, top: y - gap, width: thick, height: gap - from },
+            paint,
+          )
         } else {
           start = if left == x + gap { x + from } else { x - gap }
-          expected.fill(start, y - thick / 2, gap - from, thick, paint)
+          expected.fill(
+            Patch { left: start, top: y - thick / 2, width: gap - from, height: thick },
+            paint,
+          )
         }
       }
     }
@@ -420,8 +429,16 @@ fn check_huddle(huddle: [Huddler], corner: Int, scale: Int) {
 
   border = [1, 1, 2][scale - 1]
   for (tag, Patch { left, top, width, height }, background) in tags {
-    expected.fill(left, top, width, height, ink)
-    expected.fill(left + border, top + border, width - 2 * border, height - 2 * border, background)
+    expected.fill(Patch { left, top, width, height }, ink)
+    expected.fill(
+      Patch {
+        left: left + border,
+        top: top + border,
+        width: width - 2 * border,
+        height: height - 2 * border,
+      },
+      background,
+    )
     font.write(edit expected, tag, left + 2 * scale, top + 2 * scale, scale, ink)
   }
 

@@ -1,8 +1,6 @@
 // Keeps a plan's tags apart and uncovered, since what's left of one that's partly covered can read
 // as another.
-
-// A rectangle of characters or pixels.
-pub data Patch { left: Int, top: Int, width: Int, height: Int }
+import ./patch { Patch }
 
 // The obstacles are whatever else is drawn among the tags. They may overlap each other.
 pub type Room { obstacles: Obstacles, taken: List<Patch> = [] }
@@ -78,12 +76,12 @@ fn Obstacles.new(patches: [Patch]) -> Obstacles {
 }
 
 fn list_under_tiles(edit by_tile: Map<(Int, Int), Set<Patch>>, patch: Patch) {
-  claim every tile in patch.tiles() { is_listed(by_tile, tile, patch) }
+  claim every tile in tiles_of(patch) { is_listed(by_tile, tile, patch) }
   claim every tile: (Int, Int), other: Patch {
     if is_listed(old by_tile, tile, other) { is_listed(by_tile, tile, other) }
   }
 
-  for tile in patch.tiles() { by_tile.get_or_insert(tile, Set()).add(patch) }
+  for tile in tiles_of(patch) { by_tile.get_or_insert(tile, Set()).add(patch) }
 }
 
 fn Obstacles.overlap(self, patch: Patch) -> Bool {
@@ -91,21 +89,22 @@ fn Obstacles.overlap(self, patch: Patch) -> Bool {
     every x: Int, y: Int { not (holds(patch, x, y) and holds(obstacle, x, y)) }
   }
 
-  patch.tiles().any(tile => {
+  tiles_of(patch).any(tile => {
     @by_tile.get(tile) is some(near) and near.any(other => other.overlaps(patch))
   })
 }
 
-fn Patch.tiles(self) -> List<(Int, Int)> {
+fn tiles_of(patch: Patch) -> List<(Int, Int)> {
   claim every x: Int, y: Int {
-    if holds(self, x, y) { result.has(tile_at(x, y)) }
+    if holds(patch, x, y) { result.has(tile_at(x, y)) }
   }
 
-  (first, end) = (@left.floor_div(tile_size), (@left + @width).ceil_div(tile_size))
-  (top, bottom) = (@top.floor_div(tile_size), (@top + @height).ceil_div(tile_size))
+  Patch { left, top, width, height } = patch
+  (first, end) = (left.floor_div(tile_size), (left + width).ceil_div(tile_size))
+  (first_row, end_row) = (top.floor_div(tile_size), (top + height).ceil_div(tile_size))
   var tiles = List<(Int, Int)>()
-  for row in top..bottom {
-    invariant every r in top..row {
+  for row in first_row..end_row {
+    invariant every r in first_row..row {
       every c in first..end { tiles.has((c, r)) }
     }
 
@@ -113,13 +112,6 @@ fn Patch.tiles(self) -> List<(Int, Int)> {
   }
 
   tiles
-}
-
-fn Patch.overlaps(self, other: Patch) -> Bool {
-  @left < other.left + other.width
-    and other.left < @left + @width
-    and @top < other.top + other.height
-    and other.top < @top + @height
 }
 
 test "patches may touch on any side, but not share a corner" {

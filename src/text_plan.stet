@@ -2,10 +2,11 @@
 import ./grid { Grid }
 import ./light { Beam }
 import ./meter { Reading }
+import ./patch { Patch }
 import ./plot { Level, Stage }
 import ./raster
 import ./report
-import ./room { Patch, Room }
+import ./room { Room }
 import ./space { Point }
 
 const legend = "  blank: no light   . :  below the level   + #  at it or above   !A!  a dim mark"
