@@ -1,4 +1,4 @@
-// Capital letters of 5 by 7 dots, for a picture's labels.
+// Capital letters of 5 by 7 dots, for a picture's lettering.
 import text_search
 import ./canvas { Canvas }
 import ./light { Color }

@@ -55,9 +55,9 @@ pub fn draw(stage: Stage, beams: [Beam], cue: Cue, readings: [Reading], look: Lo
 
   scale = layout.scale
   heading = report.heading(cue, readings)
-  (width, height) = label_size(heading, scale)
+  (width, height) = padded_size(heading, scale)
   heading_patch = Patch { left: layout.width / 2 - width / 2, top: 8 * scale, width, height }
-  write_label(edit canvas, heading, heading_patch, scale)
+  write_padded(edit canvas, heading, heading_patch, scale)
   draw_marks(edit canvas, layout, readings, heading_patch)
 
   caption = "Audience side. Meters. Stripes are below the level."
@@ -78,11 +78,11 @@ fn write_centered(edit canvas: Canvas, text: Str, x: Int, top: Int, scale: Int, 
 }
 
 // The width and height of a tag or the heading, with the space around its lettering.
-fn label_size(text: Str, scale: Int) -> (Int, Int) {
+fn padded_size(text: Str, scale: Int) -> (Int, Int) {
   ((font.width_of(text) + 4) * scale, (font.height + 4) * scale)
 }
 
-fn write_label(edit canvas: Canvas, text: Str, patch: Patch, scale: Int) {
+fn write_padded(edit canvas: Canvas, text: Str, patch: Patch, scale: Int) {
   font.write(edit canvas, text, patch.left + 2 * scale, patch.top + 2 * scale, scale, ink)
 }
 
@@ -146,7 +146,7 @@ fn draw_tag(edit canvas: Canvas, edit room: Room, layout: Layout, reading: Readi
     if room.reserve(patch) {
       draw_line_to(edit canvas, patch, layout, reading)
       draw_box(edit canvas, patch, layout.scale, if reading.is_dim { alarm } else { paper })
-      write_label(edit canvas, tag, patch, layout.scale)
+      write_padded(edit canvas, tag, patch, layout.scale)
       return
     }
   }
@@ -184,7 +184,7 @@ fn bar_to(tag: Patch, x: Int, y: Int, gap: Int, thickness: Int) -> Patch {
 // picture's side, and the others only count if they're wholly inside it.
 fn places_for(tag: Str, point: Point, layout: Layout) -> List<Patch> {
   (x, y) = layout.pixel_at(point)
-  (width, height) = label_size(tag, layout.scale)
+  (width, height) = padded_size(tag, layout.scale)
   gap = 7 * layout.scale
   centered = max(min(x - width / 2, layout.width - width), 0)
   var places = [y + gap, y - gap - height].map(top => Patch { left: centered, top, width, height })

@@ -138,13 +138,13 @@ fn reading_at(name: Str, x: Int, y: Int, total: Int, is_dim: Bool) -> Reading {
 }
 
 // The cells are 10 mm, so the stage's front center is at pixel (230, 130).
-fn labeled(readings: [Reading], brighten: Stops) -> Canvas {
+fn picture_with(readings: [Reading], brighten: Stops) -> Canvas {
   stage = Stage { width: 2000, depth: 1000, face: 0 }
   draw(stage, [], Cue { name: "one", level: 200_000 }, readings, Look { size: 200, brighten })
 }
 
 test "a tag has its mark's name and whole lux, and says if it's dim" {
-  canvas = labeled(
+  canvas = picture_with(
     [reading_at("ann", -500, 800, 199_999, true), reading_at("bo", 500, 400, 1_234_000, false)],
     each(0, 10),
   )
@@ -153,8 +153,10 @@ test "a tag has its mark's name and whole lux, and says if it's dim" {
 }
 
 test "a dim mark's tag gets its place before a lit one's" {
-  canvas =
-    labeled([reading_at("ann", -500, 800, 0, true), reading_at("bo", -500, 800, 200_000, false)], 0)
+  canvas = picture_with(
+    [reading_at("ann", -500, 800, 0, true), reading_at("bo", -500, 800, 200_000, false)],
+    0,
+  )
   expect canvas.shows("ann 0 dim", 154, 59, ink, alarm)
 }
 
@@ -163,8 +165,8 @@ test "a tag doesn't lose its last digits to the mark beside it" {
     reading_at("romeo", 0, 500, 1_289_000, false),
     reading_at("nurse", 480, 500, 240_000, false),
   ]
-  expect labeled(readings, 0).shows("romeo 1289", 201, 89, ink, paper)
-  expect labeled(readings, 0).shows("nurse 240", 252, 64, ink, paper)
+  expect picture_with(readings, 0).shows("romeo 1289", 201, 89, ink, paper)
+  expect picture_with(readings, 0).shows("nurse 240", 252, 64, ink, paper)
 }
 
 // The picture of a plot's first cue, at the usual size.
@@ -210,7 +212,7 @@ test "a line runs from the middle of each cross to its own tag" {
 
 test "marks on one spot have their tags under, above, right and left, and a fifth has none" {
   readings = ["a", "b", "c", "d", "e"].map(name => reading_at(name, 0, 500, 0, true))
-  canvas = labeled(readings, 0)
+  canvas = picture_with(readings, 0)
   expect canvas.shows("a 0 dim", 210, 89, ink, alarm)
   expect canvas.shows("b 0 dim", 210, 64, ink, alarm)
   expect canvas.shows("c 0 dim", 239, 77, ink, alarm)
@@ -218,12 +220,12 @@ test "marks on one spot have their tags under, above, right and left, and a fift
 
   // The heading ends above row 19.
   below_heading = 3 * 19 * canvas.width
-  expect canvas.pixels[below_heading..] == labeled(readings[..4], 0).pixels[below_heading..]
+  expect canvas.pixels[below_heading..] == picture_with(readings[..4], 0).pixels[below_heading..]
 }
 
 // The tag's last pixel is (252, 97), and the other cross's bars start at (250, 98) and (253, 95).
 test "a tag stays where it is in the crook of another's cross" {
-  canvas = labeled([reading_at("a", 0, 500, 0, true), reading_at("b", 250, 300, 0, false)], 0)
+  canvas = picture_with([reading_at("a", 0, 500, 0, true), reading_at("b", 250, 300, 0, false)], 0)
   expect canvas.shows("a 0 dim", 210, 89, ink, alarm)
 }
 
@@ -246,7 +248,8 @@ test "a blackout is an unlit, striped stage with a dim mark" {
 }
 
 test "a tag isn't moved up into the heading" {
-  canvas = labeled([reading_at("ann", 0, 1000, 0, true), reading_at("bo", 0, 1000, 0, true)], 0)
+  canvas =
+    picture_with([reading_at("ann", 0, 1000, 0, true), reading_at("bo", 0, 1000, 0, true)], 0)
   expect canvas.shows("Cue one: 2 of 2 marks below 200 lux", 126, 10, ink, paper)
 }
 
@@ -256,7 +259,7 @@ data Actor { offset: Int where -100 <= it < 100, lux: u16, is_dim: Bool }
 type Cast = List<Actor> where it.size <= 6
 
 test "in any crowd, all the lettering around the marks belongs to a tag that's whole" (cast: Cast) {
-  canvas = labeled(
+  canvas = picture_with(
     cast.map(actor => reading_at("m", 10 * actor.offset, 500, 1000 * Int(actor.lux), actor.is_dim)),
     0,
   )
@@ -461,15 +464,15 @@ test "the line to a tag is whole even where another cross covers the end of its 
 
 test "a picture says how many marks are dim, and whether it's brightened" {
   readings = [reading_at("ann", 0, 800, 0, true), reading_at("bo", 0, 400, 200_000, false)]
-  expect labeled(readings, 0).shows("Cue one: 1 of 2 marks below 200 lux", 126, 10, ink, paper)
+  expect picture_with(readings, 0).shows("Cue one: 1 of 2 marks below 200 lux", 126, 10, ink, paper)
 
   caption = "Audience side. Meters. Stripes are below the level."
-  expect labeled(readings, 0).shows(caption, 78, 148, frame, paper)
-  expect labeled(readings, -2).shows("{caption} Stops: -2", 48, 148, frame, paper)
+  expect picture_with(readings, 0).shows(caption, 78, 148, frame, paper)
+  expect picture_with(readings, -2).shows("{caption} Stops: -2", 48, 148, frame, paper)
 }
 
 test "the rulers count meters to the right of center, and back from the front" {
-  canvas = labeled([], 0)
+  canvas = picture_with([], 0)
   expect canvas.shows("-1", 125, 136, frame, paper) and canvas.color_at(130, 133) == frame
   expect canvas.shows("0", 228, 136, frame, paper) and canvas.color_at(230, 133) == frame
   expect canvas.shows("1", 327, 136, frame, paper) and canvas.color_at(329, 133) == frame

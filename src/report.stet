@@ -42,7 +42,7 @@ pub fn mark_list(cue: Cue, readings: [Reading]) -> Text {
 }
 
 fn mark_line(index: Size, reading: Reading, width: Int) -> Text {
-  "  {label(index)}  {unicode.pad_end(reading.mark.name, width)} {lux(reading.total).pad_start(14)}"
+  "  {letters_of(index)}  {unicode.pad_end(reading.mark.name, width)} {lux(reading.total).pad_start(14)}"
 }
 
 fn dim_note(shortfall: Int) -> Text { "  DIM, {lux(shortfall)} short\n" }
@@ -139,9 +139,9 @@ fn widest(names: [Text]) -> Int { names.map(name => unicode.display_width(name))
 fn lux(millilux: Int) -> Text { "{Number.units(millilux)} lux" }
 
 // The letters that stand for a mark on a plan: A to Z, and then AA, AB and so on.
-pub fn label(index: Size) -> Text {
+pub fn letters_of(index: Size) -> Text {
   letter = Char(u8('A' + index % 26))
-  if index < 26 { "{letter}" } else { "{label(index / 26 - 1)}{letter}" }
+  if index < 26 { "{letter}" } else { "{letters_of(index / 26 - 1)}{letter}" }
 }
 
 test "a lamp is only called off at 0%, and at full at 100%" {
@@ -162,7 +162,7 @@ test "names are lined up by how wide they look" {
   expect widest(["Zoé", "ann"]) == 3 and widest(["舞台", "ann"]) == 4
 }
 
-test label {
+test letters_of {
   0   => "A"
   25  => "Z"
   26  => "AA"

@@ -23,7 +23,7 @@ pub fn draw(stage: Stage, beams: [Beam], level: Level, readings: [Reading]) -> T
   for is_dim in [true, false] {
     for i, reading in readings {
       if reading.is_dim != is_dim { continue }
-      tag = if is_dim { "!{report.label(i)}!" } else { "({report.label(i)})" }
+      tag = if is_dim { "!{report.letters_of(i)}!" } else { "({report.letters_of(i)})" }
       patch = patch_for(tag, reading.mark.point, grid)
       if room.reserve(patch) {
         lines[patch.top][patch.left..patch.left + patch.width].copy_from(tag.bytes[..patch.width])

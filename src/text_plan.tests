@@ -76,7 +76,7 @@ test "each character is the shade of a mark at its middle" (rig: Rig, level: Lev
 test "marks past Z are drawn too" {
   marks = List.filled_by(28, i => "mark m{i} at={i % 14 - 7},{i / 14}")
   plan = plan_of("stage width=15 depth=1\ncue one level=1\n{marks.join("\n")}").join("\n")
-  for i in 1..28 { expect plan.count("!{report.label(i)}!") == 1 }
+  for i in 1..28 { expect plan.count("!{report.letters_of(i)}!") == 1 }
 }
 
 test "a lit mark between two dim ones isn't drawn as dim" {
@@ -104,7 +104,7 @@ test "in any crowd, each mark's tag is whole, on the plan or named under it" (ac
   plan = draw(Stage { width: 7600, depth: 200, face: 0 }, [], 1, readings).replace(legend, "")
   var rest = Text(plan.lines()[1])
   for i, actor in actors {
-    tag = if actor.is_dim { "!{report.label(i)}!" } else { "({report.label(i)})" }
+    tag = if actor.is_dim { "!{report.letters_of(i)}!" } else { "({report.letters_of(i)})" }
     expect plan.count(tag) == 1
     rest = rest.replace(tag, " ")
   }
