@@ -6,6 +6,7 @@ import ./canvas { Canvas }
 import ./dimmers { all_rise }
 import ./meter
 import ./picture { Look }
+import ./picture/exposure { Stops }
 import ./plot { Cue, Plot, has_dim_mark }
 import ./reader
 import ./relight { Relight, has_mark_out_of_reach }
@@ -21,7 +22,7 @@ data Options {
   brief: Bool,                  // print the marks without the plans
   out: cli.File?,               // save each plan in this folder too, as cue-NAME.png
   size: picture.Pixels = 1200,  // pixels along the stage's longer side, at most
-  brighten: picture.Stops = 0,  // brighten the pictures by this many stops
+  brighten: Stops = 0,          // brighten the pictures by this many stops
   relight: Bool,                // print the trims that would light the dim marks, and no report
 } where not relight or out is none, "--relight can't be used with --out"
 

@@ -1,12 +1,14 @@
 // Draws a plan in color, with the audience at the bottom.
 import parallel
-import ./canvas { Canvas, put_pixel }
+import ./canvas { Canvas }
 import ./font
 import ./grid { Grid }
 import ./light { Beam, Color }
 import ./meter { Reading }
-import ./outline
 import ./patch { Patch }
+import ./picture/exposure { Stops }
+import ./picture/outline
+import ./picture/stripes
 import ./plot { Cue, Level, Stage }
 import ./raster
 import ./report
@@ -16,19 +18,12 @@ import ./space { Point }
 // The most pixels along the stage's longer side.
 pub type Pixels = Int where 200 <= it <= 8000
 
-// Each stop doubles the light that's shown.
-pub type Stops = Int where -10 <= it <= 10
-
 pub data Look { size: Pixels, brighten: Stops }
 
 const paper = Color { red: 24, green: 24, blue: 30 }
 const frame = Color { red: 130, green: 130, blue: 145 }
 const ink = Color { red: 235, green: 235, blue: 240 }
 const alarm = Color { red: 215, green: 30, blue: 45 }
-
-// A stripe is a gray line beside a black one, so that it shows on light of any color.
-const hatching = Color { red: 72, green: 72, blue: 84 }
-const black = Color { red: 0, green: 0, blue: 0 }
 
 // Where the stage is in the picture. Lines and lettering are `scale` pixels thick.
 data Layout { grid: Grid, scale: Int, left: Int, top: Int, width: Size, height: Size }
@@ -209,64 +204,19 @@ fn draw_light(layout: Layout, beams: [Beam], level: Level, brighten: Stops) -> C
   var canvas = Canvas(width, height, paper)
   canvas.fill(Patch { left, top, width: grid.columns, height: grid.rows }.grown_by(scale), frame)
 
-  gain = gain_of(level, brighten)
+  gain = exposure.gain_of(level, brighten)
   stride = 3 * width
   edit lines = canvas.pixels[top * stride..(top + grid.rows) * stride]
   var is_lit = List.filled(grid.rows, List<Bool>())
   parallel.each_index(grid.rows, index => {
     lit = raster.light_row(beams, grid.row(index))
     edit line = lines.chunk(index, stride)
-    paint_row(lit, level, gain, index, scale, edit line[3 * left..3 * (left + grid.columns)])
+    edit cells = line[3 * left..3 * (left + grid.columns)]
+    exposure.paint_row(edit cells, lit, gain)
+    stripes.paint_row(edit cells, lit.totals, level, index, scale)
     is_lit[index] = lit.totals.map(total => total >= level)
   })
 
   outline.draw(edit canvas, left, top, is_lit)
   canvas
-}
-
-// Stripes cover whatever is below the level. They go by the totals, so `gain` can't move them.
-fn paint_row(
-  lit: raster.LitRow,
-  level: Level,
-  gain: F32,
-  index: Int,
-  scale: Int,
-  edit pixels: [u8],
-) {
-  period = 12 * scale
-  var phase = index % period
-  for i, total in lit.totals {
-    color = if total < level and phase < 2 * scale {
-      if phase < scale { hatching } else { black }
-    } else {
-      Color {
-        red: tone(lit.red[i], gain),
-        green: tone(lit.green[i], gain),
-        blue: tone(lit.blue[i], gain),
-      }
-    }
-
-    put_pixel(edit pixels, i, color)
-    phase = if phase + 1 == period { 0 } else { phase + 1 }
-  }
-}
-
-// With no brightening, white light at the cue's level is a middle gray. A cue that asks for no
-// light is shown as if it asked for 100 lux.
-fn gain_of(level: Level, brighten: Stops) -> F32 {
-  F32(0.25 * 2.0.powi(brighten) / F64(if level > 0 { level } else { 100_000 }))
-}
-
-const tone_steps = 8192
-const srgb_curve: List<u8> = List.filled_by(tone_steps, i => srgb(F64(i) / F64(tone_steps - 1)))
-
-fn srgb(linear: F64) -> u8 {
-  curved = if linear <= 0.0031308 { 12.92 * linear } else { 1.055 * linear.pow(1.0 / 2.4) - 0.055 }
-  u8((255.0 * curved).round().to_int_clamped(0, 255))
-}
-
-// Rolls off toward white, so that overlapping pools stay distinct however bright they are.
-inline fn tone(millilux: Int, gain: F32) -> u8 {
-  exposure = F32(millilux) * gain
-  srgb_curve[(F32(tone_steps) * exposure / (1.0 + exposure)).to_int_clamped(0, tone_steps - 1)]
 }

@@ -1,6 +1,8 @@
 import ./cone { Shutter }
 import ./light { Focus, Lamp, total_at }
 import ./meter
+import ./picture/exposure { gain_of, tone }
+import ./picture/stripes { black, hatching }
 import ./plot { Mark }
 import ./reader
 import ./samples { Sample }
@@ -45,15 +47,10 @@ test "a row is striped below the level, and not at it" {
   var pixels = [u8(0); 6]
   lit = raster.LitRow { totals, red: totals, green: totals, blue: totals }
   gain = gain_of(1000, each(-10, 0, 10))
-  paint_row(lit, 1000, gain, 0, 1, edit pixels)
+  exposure.paint_row(edit pixels, lit, gain)
+  stripes.paint_row(edit pixels, totals, 1000, 0, 1)
   expect pixels[..3] == [hatching.red, hatching.green, hatching.blue]
   expect pixels[3..] == [tone(1000, gain); 3]
-}
-
-test "the level is a middle gray, and a stop doubles the light" {
-  expect tone(300_000, gain_of(300_000, 0)) == 124
-  expect tone(150_000, gain_of(300_000, 1)) == 124
-  expect tone(0, gain_of(1, 10)) == 0 and tone(1 << 60, gain_of(1, 10)) == 255
 }
 
 test "a dim mark is drawn in red where it stands, even beside a lit one" {

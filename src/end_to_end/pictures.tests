@@ -4,6 +4,7 @@ import ../light { Beam, Focus, Lamp }
 import ../main { files_besides, headings, with_tool }
 import ../meter
 import ../picture { Look }
+import ../picture/exposure { Stops }
 import ../plot { Cue, Mark, Stage }
 import ../reader
 import ../samples
@@ -113,7 +114,7 @@ type Calls = List<Call> where 1 <= it.size <= 4
 test "whatever the cues and options, just those that are reported get a fresh picture" (
   calls: Calls,
   is_brief: Bool,
-  brighten: picture.Stops,
+  brighten: Stops,
 ) with scenarios {
   var text = "{hall.replace("width=12", "width=120")}\nmark center at=0,1\nmark right at=3,1"
   var command =

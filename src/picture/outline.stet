@@ -1,8 +1,8 @@
 // Outlines whatever is dim in a picture, since a narrow area can fall between the stripes.
 import parallel
-import ./canvas { Canvas }
-import ./light { Color }
-import ./patch { Patch }
+import ../canvas { Canvas }
+import ../light { Color }
+import ../patch { Patch }
 
 // Light can have any color, so no one color would do for the outline. These are corners of the
 // color cube, and each pixel is only near one corner, so five pixels can't rule out all six.
