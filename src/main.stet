@@ -7,6 +7,7 @@ import ./dimmers { all_rise }
 import ./meter
 import ./picture { Look }
 import ./picture/exposure { Stops }
+import ./picture/layout { Pixels }
 import ./plot { Cue, Plot, has_dim_mark }
 import ./reader
 import ./relight { Relight, has_mark_out_of_reach }
@@ -18,12 +19,12 @@ import ./text_plan
 // lamps and cues. Exits with 1 if any mark is dim.
 data Options {
   files: List<cli.File> where it.size > 0,
-  cue: List<Text>,              // report on this cue and no other
-  brief: Bool,                  // print the marks without the plans
-  out: cli.File?,               // save each plan in this folder too, as cue-NAME.png
-  size: picture.Pixels = 1200,  // pixels along the stage's longer side, at most
-  brighten: Stops = 0,          // brighten the pictures by this many stops
-  relight: Bool,                // print the trims that would light the dim marks, and no report
+  cue: List<Text>,      // report on this cue and no other
+  brief: Bool,          // print the marks without the plans
+  out: cli.File?,       // save each plan in this folder too, as cue-NAME.png
+  size: Pixels = 1200,  // pixels along the stage's longer side, at most
+  brighten: Stops = 0,  // brighten the pictures by this many stops
+  relight: Bool,        // print the trims that would light the dim marks, and no report
 } where not relight or out is none, "--relight can't be used with --out"
 
 Options is cli.Cli {

@@ -1,13 +1,14 @@
 // Draws a plan in color, with the audience at the bottom.
 import parallel
 import ./canvas { Canvas }
-import ./font
-import ./grid { Grid }
 import ./light { Beam, Color }
 import ./meter { Reading }
 import ./patch { Patch }
 import ./picture/exposure { Stops }
+import ./picture/layout { Layout, Pixels, draw_rulers, layout_of }
+import ./picture/lettering { padded_size, write_centered, write_padded }
 import ./picture/outline
+import ./picture/palette { alarm, frame, ink, paper }
 import ./picture/stripes
 import ./plot { Cue, Level, Stage }
 import ./raster
@@ -15,33 +16,7 @@ import ./report
 import ./room { Room }
 import ./space { Point }
 
-// The most pixels along the stage's longer side.
-pub type Pixels = Int where 200 <= it <= 8000
-
 pub data Look { size: Pixels, brighten: Stops }
-
-const paper = Color { red: 24, green: 24, blue: 30 }
-const frame = Color { red: 130, green: 130, blue: 145 }
-const ink = Color { red: 235, green: 235, blue: 240 }
-const alarm = Color { red: 215, green: 30, blue: 45 }
-
-// Where the stage is in the picture. Lines and lettering are `scale` pixels thick.
-data Layout { grid: Grid, scale: Int, left: Int, top: Int, width: Size, height: Size }
-
-fn layout_of(stage: Stage, size: Pixels) -> Layout {
-  grid = Grid(stage, size, size, stretch: 1)
-  scale = size.ceil_div(600)
-  margin = 30 * scale
-  width = max(grid.columns, 400 * scale) + 2 * margin
-  Layout {
-    grid,
-    scale,
-    left: (width - grid.columns) / 2,
-    top: margin,
-    width,
-    height: grid.rows + 2 * margin,
-  }
-}
 
 pub fn draw(stage: Stage, beams: [Beam], cue: Cue, readings: [Reading], look: Look) -> Canvas {
   layout = layout_of(stage, look.size)
@@ -66,45 +41,6 @@ pub fn draw(stage: Stage, beams: [Beam], cue: Cue, readings: [Reading], look: Lo
     frame,
   )
   canvas
-}
-
-fn write_centered(edit canvas: Canvas, text: Str, x: Int, top: Int, scale: Int, color: Color) {
-  font.write(edit canvas, text, x - font.width_of(text) * scale / 2, top, scale, color)
-}
-
-// The width and height of a tag or the heading, with the space around its lettering.
-fn padded_size(text: Str, scale: Int) -> (Int, Int) {
-  ((font.width_of(text) + 4) * scale, (font.height + 4) * scale)
-}
-
-fn write_padded(edit canvas: Canvas, text: Str, patch: Patch, scale: Int) {
-  font.write(edit canvas, text, patch.left + 2 * scale, patch.top + 2 * scale, scale, ink)
-}
-
-// Numbers the front edge and the left side, as densely as there's room for.
-fn draw_rulers(edit canvas: Canvas, layout: Layout, stage: Stage) {
-  Layout { grid, scale, left, top, .. } = layout
-  room = 30 * scale * grid.cell_width
-  spacing = [1, 2, 5, 10, 20, 50].first_where(meters => 1000 * meters >= room) else 100
-  (bottom, tick) = (top + grid.rows, 4 * scale)
-
-  reach = stage.width / 2000 / spacing * spacing
-  for meters in -reach..=reach by spacing {
-    x = left + grid.column_at(1000 * meters)
-    canvas.fill(Patch { left: x - scale / 2, top: bottom, width: scale, height: tick }, frame)
-    write_centered(edit canvas, "{meters}", x, bottom + 6 * scale, scale, frame)
-  }
-
-  for meters in 0..=stage.depth / 1000 by spacing {
-    y = top + grid.row_at(1000 * meters)
-    canvas.fill(Patch { left: left - tick, top: y - scale / 2, width: tick, height: scale }, frame)
-    start = left - (6 + font.width_of("{meters}")) * scale
-    font.write(edit canvas, "{meters}", start, y - font.height * scale / 2, scale, frame)
-  }
-}
-
-fn Layout.pixel_at(self, point: Point) -> (Int, Int) {
-  (@left + @grid.column_at(point.x), @top + @grid.row_at(point.y))
 }
 
 // Each mark is a cross with a tag. Dim marks have the first choice of room for their tags, and

@@ -1,4 +1,6 @@
 import ./cone { Shutter }
+import ./font
+import ./grid { Grid }
 import ./light { Focus, Lamp, total_at }
 import ./meter
 import ./picture/exposure { gain_of, tone }
