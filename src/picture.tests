@@ -1,13 +1,15 @@
 import ./cone { Shutter }
 import ./font
 import ./grid { Grid }
-import ./light { Focus, Lamp, total_at }
+import ./light { Color, Focus, Lamp, total_at }
 import ./meter
 import ./picture/exposure { gain_of, tone }
+import ./picture/palette { alarm, ink }
 import ./picture/stripes { black, hatching }
 import ./plot { Mark }
 import ./reader
 import ./samples { Sample }
+import ./space { Point }
 import ./statement { statements_of }
 
 // The cells of a grid that are directly above, below, left or right of one.
