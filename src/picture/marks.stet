@@ -9,25 +9,41 @@ import ./layout { Layout }
 import ./lettering { padded_size, write_padded }
 import ./palette { alarm, ink, paper }
 
+// These sizes are in multiples of the layout's scale. A cross and the line to its tag each have a
+// middle, and an edge of another color around that.
+const edge_width = 1
+const cross_length = 9
+const cross_thickness = 2
+const line_thickness = 1
+
+// These are measured from the cross's center. The line takes up where the cross's middle ends, and
+// the tag keeps just clear of the cross's edge. No other tag fits between them, so the line needs
+// no room of its own.
+const line_start = cross_length / 2
+const tag_gap = cross_length.ceil_div(2) + edge_width + 1
+
 // Dim marks have the first choice of room for their tags, and their crosses go over lit ones.
 pub fn draw(edit canvas: Canvas, layout: Layout, readings: [Reading], heading: Patch) {
-  scale = layout.scale
   var obstacles: List<Patch> = [heading]
   for reading in readings.sorted_by(reading => reading.is_dim) {
-    (x, y) = layout.pixel_at(reading.mark.point)
-    (edge, color) = cross_colors(reading)
-    for bar in bars_of_cross(x, y, 11 * scale, 4 * scale) {
-      canvas.fill(bar, edge)
-      obstacles.push(bar)
-    }
-
-    for bar in bars_of_cross(x, y, 9 * scale, 2 * scale) { canvas.fill(bar, color) }
+    obstacles.append(draw_cross(edit canvas, layout, reading))
   }
 
   var room = Room(obstacles)
   for reading in readings.sorted_by(reading => not reading.is_dim) {
     draw_tag(edit canvas, edit room, layout, reading)
   }
+}
+
+// Returns the two bars that the cross takes up.
+fn draw_cross(edit canvas: Canvas, layout: Layout, reading: Reading) -> List<Patch> {
+  (x, y) = layout.pixel_at(reading.mark.point)
+  (edge, middle) = cross_colors(reading)
+  bars = bars_of_cross(x, y, cross_length * layout.scale, cross_thickness * layout.scale)
+  edged = bars.map(bar => bar.grown_by(edge_width * layout.scale))
+  for bar in edged { canvas.fill(bar, edge) }
+  for bar in bars { canvas.fill(bar, middle) }
+  edged
 }
 
 // The colors of a cross's edge and of its middle. With both, it shows on any light.
@@ -60,7 +76,7 @@ fn draw_tag(edit canvas: Canvas, edit room: Room, layout: Layout, reading: Readi
 fn places_for(tag: Str, point: Point, layout: Layout) -> List<Patch> {
   (x, y) = layout.pixel_at(point)
   (width, height) = padded_size(tag, layout.scale)
-  gap = 7 * layout.scale
+  gap = tag_gap * layout.scale
   centered = max(min(x - width / 2, layout.width - width), 0)
   var places = [y + gap, y - gap - height].map(top => Patch { left: centered, top, width, height })
   for left in [x + gap, x - gap - width] {
@@ -78,14 +94,14 @@ fn draw_box(edit canvas: Canvas, patch: Patch, scale: Int, background: Color) {
   canvas.fill(patch.grown_by(-scale.ceil_div(2)), background)
 }
 
-// Joins a cross to its tag. The gap between them is too narrow for any other tag, so the line needs
-// no room of its own.
+// Joins a cross to its tag.
 fn draw_line_to(edit canvas: Canvas, tag: Patch, layout: Layout, reading: Reading) {
   (x, y) = layout.pixel_at(reading.mark.point)
-  (edge, color) = cross_colors(reading)
-  scale = layout.scale
-  canvas.fill(bar_to(tag, x, y, 5 * scale, 3 * scale), edge)
-  canvas.fill(bar_to(tag, x, y, 4 * scale, scale), color)
+  (edge, middle) = cross_colors(reading)
+  (start, thickness) = (line_start * layout.scale, line_thickness * layout.scale)
+  width = edge_width * layout.scale
+  canvas.fill(bar_to(tag, x, y, start + width, thickness + 2 * width), edge)
+  canvas.fill(bar_to(tag, x, y, start, thickness), middle)
 }
 
 // A bar that starts `gap` pixels from a point, and runs straight to a tag.
