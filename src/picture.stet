@@ -55,8 +55,14 @@ fn draw_light(layout: Layout, beams: [Beam], level: Level, brighten: Stops) -> C
     lit = raster.light_row(beams, grid.row(index))
     edit line = lines.chunk(index, stride)
     edit cells = line[3 * left..3 * (left + grid.columns)]
-    exposure.paint_row(edit cells, lit, gain)
-    stripes.paint_row(edit cells, lit.totals, level, index, scale)
+    stripes.paint_row(
+      edit cells,
+      lit.totals,
+      level,
+      index,
+      scale,
+      i => exposure.color_at(lit, i, gain),
+    )
     is_lit[index] = lit.totals.map(total => total >= level)
   })
 

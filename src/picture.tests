@@ -51,8 +51,7 @@ test "a row is striped below the level, and not at it" {
   var pixels = [u8(0); 6]
   lit = raster.LitRow { totals, red: totals, green: totals, blue: totals }
   gain = gain_of(1000, each(-10, 0, 10))
-  exposure.paint_row(edit pixels, lit, gain)
-  stripes.paint_row(edit pixels, totals, 1000, 0, 1)
+  stripes.paint_row(edit pixels, totals, 1000, 0, 1, i => exposure.color_at(lit, i, gain))
   expect pixels[..3] == [hatching.red, hatching.green, hatching.blue]
   expect pixels[3..] == [tone(1000, gain); 3]
 }

@@ -1,5 +1,4 @@
 // Turns light into the colors on a screen.
-import ../canvas { put_pixel }
 import ../light { Color }
 import ../plot { Level }
 import ../raster { LitRow }
@@ -7,15 +6,11 @@ import ../raster { LitRow }
 // Each stop doubles the light that's shown.
 pub type Stops = Int where -10 <= it <= 10
 
-pub fn paint_row(edit pixels: [u8], lit: LitRow, gain: F32) {
-  for i in 0..lit.totals.size {
-    color = Color {
-      red: tone(lit.red[i], gain),
-      green: tone(lit.green[i], gain),
-      blue: tone(lit.blue[i], gain),
-    }
-
-    put_pixel(edit pixels, i, color)
+pub inline fn color_at(lit: LitRow, column: Size, gain: F32) -> Color {
+  Color {
+    red: tone(lit.red[column], gain),
+    green: tone(lit.green[column], gain),
+    blue: tone(lit.blue[column], gain),
   }
 }
 

@@ -26,7 +26,7 @@ const tag_gap = cross_length.ceil_div(2) + edge_width + 1
 pub fn draw(edit canvas: Canvas, layout: Layout, readings: [Reading], heading: Patch) {
   var obstacles: List<Patch> = [heading]
   for reading in readings.sorted_by(reading => reading.is_dim) {
-    obstacles.append(draw_cross(edit canvas, layout, reading))
+    obstacles.extend(draw_cross(edit canvas, layout, reading))
   }
 
   var room = Room(obstacles)
@@ -36,11 +36,12 @@ pub fn draw(edit canvas: Canvas, layout: Layout, readings: [Reading], heading: P
 }
 
 // Returns the two bars that the cross takes up.
-fn draw_cross(edit canvas: Canvas, layout: Layout, reading: Reading) -> List<Patch> {
+fn draw_cross(edit canvas: Canvas, layout: Layout, reading: Reading) -> [Patch; 2] {
   (x, y) = layout.pixel_at(reading.mark.point)
   (edge, middle) = cross_colors(reading)
   bars = bars_of_cross(x, y, cross_length * layout.scale, cross_thickness * layout.scale)
-  edged = bars.map(bar => bar.grown_by(edge_width * layout.scale))
+  width = edge_width * layout.scale
+  edged = [bars[0].grown_by(width), bars[1].grown_by(width)]
   for bar in edged { canvas.fill(bar, edge) }
   for bar in bars { canvas.fill(bar, middle) }
   edged

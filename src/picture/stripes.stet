@@ -7,14 +7,26 @@ import ../plot { Level }
 pub const hatching = Color { red: 72, green: 72, blue: 84 }
 pub const black = Color { red: 0, green: 0, blue: 0 }
 
-// Each row's stripes are a pixel to the left of those above, so they slant at 45°.
-pub fn paint_row(edit pixels: [u8], totals: [Int], level: Level, row: Size, scale: Int) {
+// Paints one row of cells. `light_in` gives the color of a cell that no stripe covers. Each row's
+// stripes are a pixel to the left of those above, so they slant at 45°.
+pub fn paint_row(
+  edit pixels: [u8],
+  totals: [Int],
+  level: Level,
+  row: Size,
+  scale: Int,
+  light_in: fn(Size) -> Color,
+) {
   period = 12 * scale
-  for start in -(row % period)..totals.size by period {
-    for i in max(start, 0)..min(start + 2 * scale, totals.size) {
-      if totals[i] < level {
-        put_pixel(edit pixels, i, if i < start + scale { hatching } else { black })
-      }
+  var phase = row % period
+  for i, total in totals {
+    color = if total < level and phase < 2 * scale {
+      if phase < scale { hatching } else { black }
+    } else {
+      light_in(i)
     }
+
+    put_pixel(edit pixels, i, color)
+    phase = if phase + 1 == period { 0 } else { phase + 1 }
   }
 }
