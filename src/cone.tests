@@ -1,4 +1,4 @@
-fn at(x: Int, y: Int, z: Int) -> Point { Point { x, y, z } }
+import ./samples { at }
 
 // A lamp 4 m above the origin, pointing straight down, whose pool on the floor is 4 m in radius.
 fn downlight(shutters: [Shutter]) -> Cone { Cone(at(0, 0, 4000), at(0, 0, 0), 90.0, shutters) }

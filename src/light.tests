@@ -1,8 +1,6 @@
 import random
 import ./cone { Side }
-import ./samples { Sample, SampleShutter, Spot }
-
-fn at(x: Int, y: Int, z: Int) -> Point { Point { x, y, z } }
+import ./samples { Sample, SampleShutter, Spot, at }
 
 const downlight = Focus { position: at(0, 0, 4000), aim: at(0, 0, 0), angle: 90.0, candela: 16_000 }
 

@@ -2,15 +2,12 @@ import ./cone { Shutter }
 import ./font
 import ./grid { Grid }
 import ./light { Color, Focus, Lamp, total_at }
-import ./meter
 import ./picture/exposure { gain_of, tone }
 import ./picture/palette { alarm, ink }
 import ./picture/stripes { black, hatching }
 import ./plot { Mark }
-import ./reader
-import ./samples { Sample }
+import ./samples { MeasuredCue, Rig, Sample, first_cue_of }
 import ./space { Point }
-import ./statement { statements_of }
 
 // The cells of a grid that are directly above, below, left or right of one.
 fn cells_beside(grid: Grid, x: Int, y: Int) -> List<(Int, Int)> {
@@ -75,8 +72,6 @@ fn plain_tone(millilux: Int, level: Int, brighten: Int) -> F64 {
   part = light / (light + 4.0 * F64(if level == 0 { 100_000 } else { level }))
   if part <= 0.0031308 { 3294.6 * part } else { 269.025 * part.pow(1.0 / 2.4) - 14.025 }
 }
-
-type Rig = List<Sample> where it.size <= 3
 
 test "each pixel that isn't striped or outlined shows the red, green and blue that fall there" (
   rig: Rig,
@@ -171,11 +166,8 @@ test "a tag doesn't lose its last digits to the mark beside it" {
 
 // The picture of a plot's first cue, at the usual size.
 fn picture_of(text: Str) -> Canvas {
-  plot = reader.plot_of(statements_of("f", text))
-  cue = plot.cues[0]
-  beams = plot.beams_in(cue)
-  readings = meter.measure_all(beams, plot.marks, cue.level)
-  draw(plot.stage, beams, cue, readings, Look { size: 1200, brighten: 0 })
+  MeasuredCue { stage, cue, beams, readings } = first_cue_of(text)
+  draw(stage, beams, cue, readings, Look { size: 1200, brighten: 0 })
 }
 
 // The crosses are at pixels (949, 449) and (1004, 473).
@@ -528,10 +520,10 @@ fn stands_out(color: Color, other: Color) -> Bool {
 }
 
 test "a dim band that lies between two stripes is outlined on both sides" {
-  plot = reader.plot_of(statements_of("f", samples.band))
-  (canvas, grid) = (picture_of(samples.band), layout_of(plot.stage, 1200).grid)
+  MeasuredCue { stage, beams, .. } = first_cue_of(samples.band)
+  (canvas, grid) = (picture_of(samples.band), layout_of(stage, 1200).grid)
   for y in 0..grid.rows {
-    totals = raster.light_row(plot.beams_in(plot.cues[0]), grid.row(y)).totals
+    totals = raster.light_row(beams, grid.row(y)).totals
     first = totals.find_where(total => total < 200_000) else panic("the band crosses every row")
     last = totals.find_last_where(total => total < 200_000) else panic("it has a first cell")
     for x in [first, last] {

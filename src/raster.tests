@@ -1,20 +1,18 @@
 import ./light { Color, Focus, Lamp }
-import ./samples { Sample, Spot }
+import ./samples { LargeRig, Spot }
 import ./space { Point }
-
-type Rig = List<Sample> where it.size <= 8
 
 fn row_through(spot: Spot) -> Row {
   Row { start: Point { ..spot.point(), x: -4000 }, step: 125, size: 65 }
 }
 
-test "each point of a row gets the light that a mark there would" (rig: Rig, spot: Spot) {
+test "each point of a row gets the light that a mark there would" (rig: LargeRig, spot: Spot) {
   (beams, row) = (rig.map(sample => sample.beam()), row_through(spot))
   expect light_row(beams, row).totals
     == List.filled_by(row.size, i => total_at(beams, row.point(i)))
 }
 
-test "a row and its colors ignore the order of the lamps" (rig: Rig, spot: Spot) {
+test "a row and its colors ignore the order of the lamps" (rig: LargeRig, spot: Spot) {
   (beams, row) = (rig.map(sample => sample.beam()), row_through(spot))
   expect light_row(beams, row) == light_row(beams.reversed(), row)
 }

@@ -1,13 +1,17 @@
-// Generated lamps for the tests. They hang on a coarse lattice and have whole angles, so that edges
-// often pass exactly through the points that are tested.
+// The lamps, plots and helpers that several modules' tests share.
 import random
 import ./cone { Shutter, Side }
 import ./light { Beam, Color, Focus, Lamp, Percent }
-import ./plot { Plot }
+import ./meter { Reading }
+import ./plot { Cue, Plot, Stage }
 import ./reader
 import ./space { Point }
 import ./statement { Number, statements_of }
 
+pub fn at(x: Int, y: Int, z: Int) -> Point { Point { x, y, z } }
+
+// Generated lamps hang on a coarse lattice and have whole angles, so that edges often pass exactly
+// through the points that are tested.
 pub type Step = Int where -6 <= it <= 6
 pub data Spot { x: Step, y: Step, z: Step }
 
@@ -47,6 +51,21 @@ pub fn Sample.focus(self) -> Focus {
 
 pub fn Sample.beam(self) -> Beam {
   Beam { lamp: Lamp("sample", @focus()), percent: 100 - @dimmed_by }
+}
+
+// Tests that look at each cell of a plan use the smaller rig, to stay quick.
+pub type Rig = List<Sample> where it.size <= 3
+pub type LargeRig = List<Sample> where it.size <= 8
+
+// All that it takes to draw a cue.
+pub data MeasuredCue { stage: Stage, cue: Cue, beams: List<Beam>, readings: List<Reading> }
+
+pub fn first_cue_of(text: Str) -> MeasuredCue {
+  plot = reader.plot_of(statements_of("f", text))
+  cue = plot.cues[0]
+  beams = plot.beams_in(cue)
+  readings = meter.measure_all(beams, plot.marks_in(cue), cue.level)
+  MeasuredCue { stage: plot.stage, cue, beams, readings }
 }
 
 // Plots whose actors stand so close that a cross is where another's tag would go.

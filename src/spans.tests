@@ -1,8 +1,6 @@
 import random
 import ./cone { Shutter, Side }
-import ./samples { Sample, Spot }
-
-fn at(x: Int, y: Int, z: Int) -> Point { Point { x, y, z } }
+import ./samples { Sample, Spot, at }
 
 // The plain version tests every column.
 fn expect_exact_span(cone: Cone, row: Row) {

@@ -1,17 +1,11 @@
 import ./light { total_at }
-import ./meter
 import ./plot { Mark }
-import ./reader
-import ./samples { Sample }
+import ./samples { MeasuredCue, Rig, first_cue_of }
 import ./space { Point }
-import ./statement { statements_of }
 
 fn plan_of(text: Str) -> List<Text> {
-  plot = reader.plot_of(statements_of("f", text))
-  cue = plot.cues[0]
-  beams = plot.beams_in(cue)
-  readings = meter.measure_all(beams, plot.marks, cue.level)
-  draw(plot.stage, beams, cue.level, readings).lines().map(line => Text(line))
+  MeasuredCue { stage, cue, beams, readings } = first_cue_of(text)
+  draw(stage, beams, cue.level, readings).lines().map(line => Text(line))
 }
 
 // The cells are 100 mm by 200 mm. The lamp is 1 m above the faces, so x meters out it gives about
@@ -57,8 +51,6 @@ test shade {
   1999, 1000 => '+'
   2000, 1000 => '#'
 }
-
-type Rig = List<Sample> where it.size <= 3
 
 test "each character is the shade of a mark at its middle" (rig: Rig, level: Level) {
   beams = rig.map(sample => sample.beam())
