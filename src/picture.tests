@@ -16,9 +16,16 @@ fn cells_beside(grid: Grid, x: Int, y: Int) -> List<(Int, Int)> {
   )
 }
 
-fn is_outlined(beams: [Beam], level: Level, grid: Grid, x: Int, y: Int) -> Bool {
-  total_at(beams, grid.row(y).point(x)) < level
-    and cells_beside(grid, x, y).any(((i, j)) => total_at(beams, grid.row(j).point(i)) >= level)
+// `totals` has a row for each row of the grid.
+fn is_outlined(totals: [List<Int>], level: Level, grid: Grid, x: Int, y: Int) -> Bool {
+  totals[y][x] < level and cells_beside(grid, x, y).any(((i, j)) => totals[j][i] >= level)
+}
+
+// What a mark at the middle of each cell would get.
+fn totals_in(grid: Grid, beams: [Beam]) -> List<List<Int>> {
+  List.filled_by(grid.rows, y => {
+    List.filled_by(grid.columns, x => total_at(beams, grid.row(y).point(x)))
+  })
 }
 
 test "however bright the picture, stripes mark what's dim, and darkness stays black" (
@@ -29,12 +36,12 @@ test "however bright the picture, stripes mark what's dim, and darkness stays bl
   cue = Cue { name: "one", level: 900_000 }
   canvas = draw(stage, beams, cue, [], Look { size: 200, brighten })
   layout = layout_of(stage, 200)
+  totals = totals_in(layout.grid, beams)
   for y in 0..layout.grid.rows {
     for x in 0..layout.grid.columns {
-      if is_outlined(beams, cue.level, layout.grid, x, y) { continue }
-      total = total_at(beams, layout.grid.row(y).point(x))
+      if is_outlined(totals, cue.level, layout.grid, x, y) { continue }
       color = canvas.color_at(layout.left + x, layout.top + y)
-      if (x + y) % 12 < 2 and total < cue.level {
+      if (x + y) % 12 < 2 and totals[y][x] < cue.level {
         expect color == if (x + y) % 12 == 0 { hatching } else { black }
       } else if not beams[0].lamp.cone.covers(layout.grid.row(y).point(x)) {
         expect color == black
@@ -89,13 +96,15 @@ test "each pixel that isn't striped or outlined shows the red, green and blue th
   beams = rig.map(sample => sample.beam()) + [Beam { lamp: Lamp("orange", orange), percent: 100 }]
   (stage, level) = (Stage { width: 6000, depth: 120, face: 500 }, each(0, 700_000))
   canvas = draw(stage, beams, Cue { name: "one", level }, [], Look { size: 200, brighten })
+  grid = layout_of(stage, 200).grid
+  totals = totals_in(grid, beams)
 
   // The cells are 30 mm, and the first is at pixel (130, 30).
   for y in 0..4 {
     for x in 0..200 {
       point = Point { x: -2985 + 30 * x, y: 105 - 30 * y, z: 500 }
       if (x + y) % 12 < 2 and total_at(beams, point) < level { continue }
-      if is_outlined(beams, level, layout_of(stage, 200).grid, x, y) { continue }
+      if is_outlined(totals, level, grid, x, y) { continue }
       shown = canvas.color_at(130 + x, 30 + y)
       for (channel, millilux) in [
         (shown.red, beams.sum(beam => beam.light_through(beam.lamp.filter.red, point))),
@@ -577,15 +586,16 @@ test "on any light, an outline parts what's dim from what's lit, and covers noth
   (stage, beams) = (Stage { width: 6000, depth: 600, face: 0 }, scene.beams())
   Layout { grid, left, top, .. } = layout_of(stage, 200)
   rows = List.filled_by(grid.rows, y => raster.light_row(beams, grid.row(y)))
+  totals = rows.map(row => row.totals)
 
   // One cell is just at the level, or a millilux short of it.
-  total = rows[scene.level_cell.1 % grid.rows].totals[scene.level_cell.0 % grid.columns]
+  total = totals[scene.level_cell.1 % grid.rows][scene.level_cell.0 % grid.columns]
   level = min(total + each(0, 1), 1_000_000_000)
   canvas = draw(stage, beams, Cue { name: "one", level }, [], Look { size: 200, brighten })
 
   gain = gain_of(level, brighten)
   plain = List.filled_by(grid.rows, y => List.filled_by(grid.columns, x => {
-    if rows[y].totals[x] < level and (x + y) % 12 < 2 {
+    if totals[y][x] < level and (x + y) % 12 < 2 {
       if (x + y) % 12 == 0 { hatching } else { black }
     } else {
       (red, green, blue) = (rows[y].red[x], rows[y].green[x], rows[y].blue[x])
@@ -595,10 +605,10 @@ test "on any light, an outline parts what's dim from what's lit, and covers noth
 
   for y in 0..grid.rows {
     for x in 0..grid.columns {
-      (shown, beside) = (canvas.color_at(left + x, top + y), cells_beside(grid, x, y))
-      if rows[y].totals[x] < level and beside.any(((i, j)) => rows[j].totals[i] >= level) {
+      shown = canvas.color_at(left + x, top + y)
+      if is_outlined(totals, level, grid, x, y) {
         expect stands_out(shown, plain[y][x])
-        expect beside.all(((i, j)) => stands_out(shown, plain[j][i]))
+        expect cells_beside(grid, x, y).all(((i, j)) => stands_out(shown, plain[j][i]))
       } else {
         expect shown == plain[y][x]
       }
