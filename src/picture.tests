@@ -118,7 +118,7 @@ test "each pixel that isn't striped or outlined shows the red, green and blue th
   }
 }
 
-// Whether the picture has just this text here, with a border of its background around it.
+// Whether the picture has just this text here, with a pixel of its background all around it.
 fn Canvas.shows(
   self,
   text: Str,
@@ -137,7 +137,7 @@ fn Canvas.shows(
   }
 }
 
-fn reading_at(name: Str, x: Int, y: Int, total: Int, is_dim: Bool) -> Reading {
+pub fn reading_at(name: Str, x: Int, y: Int, total: Int, is_dim: Bool) -> Reading {
   Reading { mark: Mark { name, point: Point { x, y, z: 0 } }, total, is_dim, reaches: [] }
 }
 
@@ -284,183 +284,6 @@ test "in any crowd, all the lettering around the marks belongs to a tag that's w
       for y in top..top + 7 { expect canvas.color_at(x, y) != ink or lettered.has(x) }
     }
   }
-}
-
-// The pixels that are spoken for, kept one by one.
-type PlainRoom { taken: Set<(Int, Int)> = Set() }
-
-fn PlainRoom.add(edit self, left: Int, top: Int, width: Int, height: Int) {
-  for y in top..top + height {
-    for x in left..left + width { @taken.add((x, y)) }
-  }
-}
-
-fn PlainRoom.is_clear(self, left: Int, top: Int, width: Int, height: Int) -> Bool {
-  every y in top..top + height {
-    every x in left..left + width { not @taken.has((x, y)) }
-  }
-}
-
-// Someone in a huddle, a number of pixels from its upstage left corner.
-data Huddler {
-  across: Int where 0 <= it < 80,
-  down: Int where 0 <= it < 50,
-  name: Name,
-  is_dim: Bool,
-}
-
-table Name | letters: Int {
-  short    | 1
-  usual    | 5
-  long     | 30
-  too_wide | 80
-}
-
-type Huddle = List<Huddler> where it.size <= 8
-type Scale = Int where 1 <= it <= 3
-
-// Whether a tag has a border all the way around, so that it can't run into whatever it touches.
-fn Canvas.has_border(self, tag: Patch) -> Bool {
-  (right, bottom) = (tag.left + tag.width - 1, tag.top + tag.height - 1)
-  every y in tag.top..=bottom {
-    every x in tag.left..min(right + 1, @width) {
-      (tag.left < x < right and tag.top < y < bottom) or @color_at(x, y) == ink
-    }
-  }
-}
-
-// Whether a line of this color comes straight from a cross at (x, y), and ends on the tag's edge.
-// Crosses may overlap, so this only looks at the part that's beyond the cross's own color.
-fn Canvas.joins(self, x: Int, y: Int, tag: Patch, color: Color, scale: Int) -> Bool {
-  [(0, 1), (0, -1), (1, 0), (-1, 0)].any(((across, down)) => {
-    (end_x, end_y) = (x + 8 * scale * across, y + 8 * scale * down)
-
-    // A cross's middle is the top left corner of its pixel, so going up or left is a step longer.
-    back = max(-across - down, 0)
-    0 <= end_x - tag.left < tag.width
-      and 0 <= end_y - tag.top < tag.height
-      and every i in 9 * scale / 2 + back..7 * scale + back {
-        @color_at(x + i * across, y + i * down) == color
-      }
-  })
-}
-
-// Checks a picture against the plain version of its marks. That draws the tags last, and never on a
-// pixel that's taken, so it only matches if every tag is whole. The cells are 10 mm.
-fn check_huddle(huddle: [Huddler], corner: Int, scale: Int) {
-  (columns, rows, margin) = (410 * scale, 50 * scale, 30 * scale)
-  stage = Stage { width: 10 * columns, depth: 10 * rows, face: 0 }
-  (cue, look) = (Cue { name: "one", level: 1000 }, Look { size: columns, brighten: 0 })
-
-  // The remainders reach the pixels between the multiples of the scale.
-  spots = huddle.map(
-    each => (
-      margin + (corner + each.across) * scale + each.down % scale,
-      margin + each.down * scale + each.across % scale,
-    )
-  )
-  readings = List.filled_by(huddle.size, i => {
-    (x, y) = (10 * (spots[i].0 - margin) + 5, 10 * (spots[i].1 - margin) + 5)
-    name = "m".repeat(huddle[i].name.letters)
-    reading_at(name, x - stage.width / 2, stage.depth - y, 1000 * i, huddle[i].is_dim)
-  })
-
-  canvas = draw(stage, [], cue, readings, look)
-  var expected = draw(stage, [], cue, [], look), plain = PlainRoom {}
-  heading = report.heading(cue, readings)
-  heading_width = (6 * heading.size - 1) * scale
-  heading_left = expected.width / 2 - heading_width / 2
-  expected.fill(Patch { left: 0, top: 10 * scale, width: expected.width, height: 7 * scale }, paper)
-  font.write(edit expected, heading, heading_left, 10 * scale, scale, ink)
-  plain.add(heading_left - 2 * scale, 8 * scale, heading_width + 4 * scale, 11 * scale)
-
-  for is_dim in [false, true] {
-    (outline, color) = if is_dim { (ink, alarm) } else { (paper, ink) }
-    for i, (x, y) in spots {
-      if huddle[i].is_dim != is_dim { continue }
-      for (long, thick, paint) in [(11, 4, outline), (9, 2, color)] {
-        for (width, height) in [(long * scale, thick * scale), (thick * scale, long * scale)] {
-          expected.fill(Patch { left: x - width / 2, top: y - height / 2, width, height }, paint)
-          plain.add(x - width / 2, y - height / 2, width, height)
-        }
-      }
-    }
-  }
-
-  var tags = List<(Text, Patch, Color)>()
-  for is_dim in [true, false] {
-    for i, (x, y) in spots {
-      if huddle[i].is_dim != is_dim { continue }
-      tag = "{readings[i].mark.name} {i}{if is_dim { " dim" } else { "" }}"
-      (width, height, gap) = ((6 * tag.size + 3) * scale, 11 * scale, 7 * scale)
-      centered = max(min(x - width / 2, expected.width - width), 0)
-      var places: List<(Int, Int)> = [(centered, y + gap), (centered, y - gap - height)]
-      if x + gap + width <= expected.width { places.push((x + gap, y - height / 2)) }
-      if x - gap - width >= 0 { places.push((x - gap - width, y - height / 2)) }
-
-      some((left, top)) =
-        places.first_where(at => plain.is_clear(at.0, at.1, width, height)) else continue
-      patch = Patch { left, top, width, height }
-      expect canvas.has_border(patch)
-      expect canvas.joins(x, y, patch, if is_dim { alarm } else { ink }, scale)
-
-      plain.add(left, top, width, height)
-      tags.push((tag, patch, if is_dim { alarm } else { paper }))
-
-      // The line goes on from the end of an arm, in the cross's own colors.
-      (edge, color) = if is_dim { (ink, alarm) } else { (paper, ink) }
-      for (from, thick, paint) in [(5 * scale, 3 * scale, edge), (4 * scale, scale, color)] {
-        if top == y + gap {
-          expected.fill(
-            Patch { left: x - thick / 2, top: y + from, width: thick, height: gap - from },
-            paint,
-          )
-        } else if top == y - gap - height {
-          expected.fill(
-            Patch { left: x - thick / 2, top: y - gap, width: thick, height: gap - from },
-            paint,
-          )
-        } else {
-          start = if left == x + gap { x + from } else { x - gap }
-          expected.fill(
-            Patch { left: start, top: y - thick / 2, width: gap - from, height: thick },
-            paint,
-          )
-        }
-      }
-    }
-  }
-
-  border = [1, 1, 2][scale - 1]
-  for (tag, Patch { left, top, width, height }, background) in tags {
-    expected.fill(Patch { left, top, width, height }, ink)
-    expected.fill(
-      Patch {
-        left: left + border,
-        top: top + border,
-        width: width - 2 * border,
-        height: height - 2 * border,
-      },
-      background,
-    )
-    font.write(edit expected, tag, left + 2 * scale, top + 2 * scale, scale, ink)
-  }
-
-  is_alike = canvas == expected
-  expect is_alike
-}
-
-// The huddle stands at the left side, at each end of the heading, and at the right side.
-test "in any huddle, each tag is whole, bordered and joined to its cross, in its first clear place" (
-  huddle: Huddle,
-  scale: Scale,
-) {
-  check_huddle(huddle, each(0, 50, 280, 330), scale)
-}
-
-test "the line to a tag is whole even where another cross covers the end of its own" {
-  first = Huddler { across: 0, down: 0, name: :long, is_dim: false }
-  check_huddle([first, Huddler { ..first, down: 2 }], 280, 1)
 }
 
 test "a picture says how many marks are dim, and whether it's brightened" {
