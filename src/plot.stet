@@ -29,8 +29,8 @@ fn Cue.own_percent_of(self, lamp: Size) -> Percent { @percents.get(lamp) else 0 
 
 pub fn Cue.percent_of(self, lamp: Size) -> Percent { @trims.get(lamp) else @own_percent_of(lamp) }
 
-// A lamp's percent with a trim, and what it was without it.
-pub data Trim { lamp: Text, was: Percent, percent: Percent }
+// A lamp's highest trim in a cue, and the cue's own percent for it. Both are before any max.
+pub data Trim { lamp: Text, own_percent: Percent, percent: Percent }
 
 pub data Plot { stage: Stage, marks: List<Mark>, lamps: List<Lamp>, cues: List<Cue> }
 
@@ -55,19 +55,23 @@ pub fn Plot.beams_in(self, cue: Cue) -> List<Beam> {
   List.filled_by(@lamps.size, i => @lamps[i].set_to(cue.percent_of(i)))
 }
 
-// The trims that change a lamp's setting in the cue, by name. The percents are before any max.
+// The trims that change a lamp's setting in the cue, by name.
 pub fn Plot.trims_in(self, cue: Cue) -> List<Trim> {
   // No lamp is set to anything but the cue's own percent without being listed.
   claim every i, lamp in @lamps {
     own = cue.percents.get(i) else 0
     cue.percent_of(i) == own
-      or result.has(Trim { lamp: lamp.name, was: own, percent: cue.percent_of(i) })
+      or result.has(Trim { lamp: lamp.name, own_percent: own, percent: cue.percent_of(i) })
   }
 
   // No other lamp is listed.
   claim every trim in result {
-    trim.percent != trim.was and any i, lamp in @lamps {
-      trim == Trim { lamp: lamp.name, was: cue.percents.get(i) else 0, percent: cue.percent_of(i) }
+    trim.percent != trim.own_percent and any i, lamp in @lamps {
+      trim == Trim {
+        lamp: lamp.name,
+        own_percent: cue.percents.get(i) else 0,
+        percent: cue.percent_of(i),
+      }
     }
   }
 
@@ -77,11 +81,13 @@ pub fn Plot.trims_in(self, cue: Cue) -> List<Trim> {
       own = cue.percents.get(i) else 0
       _rest.has(i)
         or cue.percent_of(i) == own
-        or trims.has(Trim { lamp: done.name, was: own, percent: cue.percent_of(i) })
+        or trims.has(Trim { lamp: done.name, own_percent: own, percent: cue.percent_of(i) })
     }
 
-    was = cue.own_percent_of(lamp)
-    if percent != was { trims.push(Trim { lamp: @lamps[lamp].name, was, percent }) }
+    own_percent = cue.own_percent_of(lamp)
+    if percent != own_percent {
+      trims.push(Trim { lamp: @lamps[lamp].name, own_percent, percent })
+    }
   }
 
   trims.sorted_by(trim => trim.lamp[..])

@@ -1,12 +1,15 @@
 // What a relight proposes for a cue, and what becomes of the marks that were dim.
 import ./dimmers { all_rise, total_of }
-import ./light { Beam, total_at }
-import ./plot { Cue, Mark, Plot, Trim }
+import ./light { Beam, Percent, total_at }
+import ./plot { Cue, Mark, Plot }
 
-// The totals of a mark that was dim: before, with the new trims, and with free lamps at their max.
+// A lamp that a relight raises. `ran_at` is where it started, after its trims and its max.
+pub data Raise { lamp: Text, ran_at: Percent, percent: Percent }
+
+// The totals of a mark that was dim: before, with the raises, and with free lamps at their max.
 pub data Outcome { mark: Text, before: Int, after: Int, at_max: Int, stays_dim: Bool }
 
-pub data Relight { cue: Text, trims: List<Trim>, outcomes: List<Outcome> }
+pub data Relight { cue: Text, raises: List<Raise>, outcomes: List<Outcome> }
 
 pub spec fn has_mark_out_of_reach(plot: Plot, cue: Cue) -> Bool {
   any mark in plot.marks_in(cue) {
@@ -18,9 +21,9 @@ pub fn Relight.new(plot: Plot, cue: Cue) -> Relight {
   spec before = plot.beams_in(cue)
   spec after = dimmers.relit(before, cue.holds, plot.marks_in(cue), cue.level)
   spec were_dim = plot.marks_in(cue).filter(mark => total_of(before, mark.point) < cue.level)
-  claim result.cue == cue.name and result.trims == trims_between(before, after)
+  claim result.cue == cue.name and result.raises == raises_between(before, after)
 
-  // Each mark that was dim is listed, in the cue's order, with its totals under those very trims.
+  // Each mark that was dim is listed, in the cue's order, with its totals under those very raises.
   claim result.outcomes.size == were_dim.size
   claim every i, mark in were_dim {
     outcome = result.outcomes[i]
@@ -58,35 +61,35 @@ pub fn Relight.new(plot: Plot, cue: Cue) -> Relight {
       == any mark in marks { total_of(maxed, mark.point) < cue.level }
   }
 
-  Relight { cue: cue.name, trims: trims_between(start, relit), outcomes }
+  Relight { cue: cue.name, raises: raises_between(start, relit), outcomes }
 }
 
-spec fn is_trim_of(trim: Trim, start: Beam, relit: Beam) -> Bool {
-  trim.lamp == relit.lamp.name
-    and trim.was == start.percent
-    and trim.percent == relit.percent
-    and trim.percent > trim.was
+spec fn is_raise_of(raise: Raise, start: Beam, relit: Beam) -> Bool {
+  raise.lamp == relit.lamp.name
+    and raise.ran_at == start.percent
+    and raise.percent == relit.percent
+    and raise.percent > raise.ran_at
 }
 
-// A trim for each lamp that ended higher, by name.
-fn trims_between(start: [Beam], relit: [Beam]) -> List<Trim> {
+// A raise for each lamp that ended higher, by name.
+fn raises_between(start: [Beam], relit: [Beam]) -> List<Raise> {
   proved require start.size == relit.size
-  claim every trim in result {
-    any i, beam in relit { is_trim_of(trim, start[i], beam) }
+  claim every raise in result {
+    any i, beam in relit { is_raise_of(raise, start[i], beam) }
   }
 
   claim every i, beam in relit {
-    beam.percent <= start[i].percent or any trim in result { is_trim_of(trim, start[i], beam) }
+    beam.percent <= start[i].percent or any raise in result { is_raise_of(raise, start[i], beam) }
   }
 
-  var trims = List<Trim>()
+  var raises = List<Raise>()
   for i, beam in relit {
     if beam.percent > start[i].percent {
-      trims.push(Trim { lamp: beam.lamp.name, was: start[i].percent, percent: beam.percent })
+      raises.push(Raise { lamp: beam.lamp.name, ran_at: start[i].percent, percent: beam.percent })
     }
   }
 
-  trims.sorted_by(trim => trim.lamp[..])
+  raises.sorted_by(raise => raise.lamp[..])
 }
 
 pub fn Relight.dim_after(self) -> Int { @outcomes.count(outcome => outcome.stays_dim) }

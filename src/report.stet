@@ -2,7 +2,7 @@
 import unicode
 import ./meter { Reach, Reading }
 import ./plot { Cue, Trim }
-import ./relight { Outcome, Relight }
+import ./relight { Outcome, Raise, Relight }
 import ./statement { Number, shown }
 
 pub fn heading(cue: Cue, readings: [Reading]) -> Text {
@@ -82,15 +82,15 @@ fn lamp_line(reach: Reach, width: Int) -> Text {
 
 pub fn trim_list(trims: [Trim]) -> Text {
   // Each trim has one line, and there's no other.
-  claim result.bytes == trims.flat_map(trim => trim_note(trim).bytes)
+  claim result.bytes == trims.flat_map(trim => trimmed_line(trim).bytes)
 
   var text = ""
-  for trim in trims { text.add(trim_note(trim)) }
+  for trim in trims { text.add(trimmed_line(trim)) }
   text
 }
 
-fn trim_note(trim: Trim) -> Text {
-  "  Trimmed: {trim.lamp} is set to {trim.percent}% in place of {trim.was}%\n"
+fn trimmed_line(trim: Trim) -> Text {
+  "  Trimmed: {trim.lamp} is set to {trim.percent}% in place of {trim.own_percent}%\n"
 }
 
 // The whole text can be added to any of the plot's files. Its first line is empty, which ends the
@@ -108,19 +108,20 @@ pub fn proposal(relights: [Relight]) -> Text {
 }
 
 fn relight_lines(relight: Relight) -> Text {
-  // No trim and no mark is left out.
+  // No raise and no mark is left out.
   claim result.bytes
-    == relight.trims.flat_map(trim => trim_line(relight.cue, trim).bytes)
+    == relight.raises.flat_map(raise => raise_line(relight.cue, raise).bytes)
       + relight.outcomes.flat_map(outcome => outcome_line(relight.cue, outcome).bytes)
 
   var text = ""
-  for trim in relight.trims { text.add(trim_line(relight.cue, trim)) }
+  for raise in relight.raises { text.add(raise_line(relight.cue, raise)) }
   for outcome in relight.outcomes { text.add(outcome_line(relight.cue, outcome)) }
   text
 }
 
-fn trim_line(cue: Str, trim: Trim) -> Text {
-  "trim {cue} {trim.lamp} at={trim.percent} # was {trim.was}\n"
+// A raise is written as the trim that makes it.
+fn raise_line(cue: Str, raise: Raise) -> Text {
+  "trim {cue} {raise.lamp} at={raise.percent} # was {raise.ran_at}\n"
 }
 
 fn outcome_line(cue: Str, outcome: Outcome) -> Text {
