@@ -9,6 +9,7 @@ import ./picture { Look }
 import ./picture/exposure { Stops }
 import ./picture/layout { Pixels }
 import ./plot { Cue, Plot, has_dim_mark }
+import ./proposal
 import ./reader
 import ./relight { Relight, has_mark_out_of_reach }
 import ./report
@@ -145,11 +146,11 @@ spec fn is_relight_verdict(exit: Exit, plot: Plot, cues: [Cue]) -> Bool {
 fn show_relights(plot: Plot, cues: [Cue]) -> Exit {
   claim if succeeds { is_relight_verdict(result, plot, cues) }
   claim if succeeds {
-    io.printed() == report.proposal(cues.map(cue => Relight(plot, cue))).bytes
+    io.printed() == proposal.text_of(cues.map(cue => Relight(plot, cue))).bytes
   }
 
   relights = cues.map(cue => Relight(plot, cue))
-  io.write_stdout(report.proposal(relights))
+  io.write_stdout(proposal.text_of(relights))
   if relights.any(relight => relight.dim_after() > 0) { :some_dim } else { :all_lit }
 }
 
@@ -172,7 +173,7 @@ fn run(options: Options) -> Exit {
     any read_plot(_) returned plot {
       cues = asked_for(plot, options)
       is_relight_verdict(result, plot, cues)
-        and io.printed() == report.proposal(cues.map(cue => Relight(plot, cue))).bytes
+        and io.printed() == proposal.text_of(cues.map(cue => Relight(plot, cue))).bytes
     }
   }
 

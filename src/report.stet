@@ -1,8 +1,7 @@
-// Words a cue's readings for the terminal, and a relight as lines of a plot.
+// Words a cue's readings for the terminal.
 import unicode
 import ./meter { Reach, Reading }
 import ./plot { Cue, Trim }
-import ./relight { Outcome, Raise, Relight }
 import ./statement { Number, shown }
 
 pub fn heading(cue: Cue, readings: [Reading]) -> Text {
@@ -93,51 +92,10 @@ fn trimmed_line(trim: Trim) -> Text {
   "  Trimmed: {trim.lamp} is set to {trim.percent}% in place of {trim.own_percent}%\n"
 }
 
-// The whole text can be added to any of the plot's files. Its first line is empty, which ends the
-// file's last line if that's unfinished, and every other line is a trim or a comment.
-pub fn proposal(relights: [Relight]) -> Text {
-  spec lines = relights.flat_map(relight => relight_lines(relight).bytes)
-  claim ("\n".bytes + lines).is_prefix_of(result.bytes)
-
-  var text = "\n"
-  for relight in relights { text.add(relight_lines(relight)) }
-
-  before = relights.sum(relight => relight.outcomes.size)
-  after = relights.sum(relight => relight.dim_after())
-  text + "# dim marks: {before} before, {after} after\n"
-}
-
-fn relight_lines(relight: Relight) -> Text {
-  // No raise and no mark is left out.
-  claim result.bytes
-    == relight.raises.flat_map(raise => raise_line(relight.cue, raise).bytes)
-      + relight.outcomes.flat_map(outcome => outcome_line(relight.cue, outcome).bytes)
-
-  var text = ""
-  for raise in relight.raises { text.add(raise_line(relight.cue, raise)) }
-  for outcome in relight.outcomes { text.add(outcome_line(relight.cue, outcome)) }
-  text
-}
-
-// A raise is written as the trim that makes it.
-fn raise_line(cue: Str, raise: Raise) -> Text {
-  "trim {cue} {raise.lamp} at={raise.percent} # was {raise.ran_at}\n"
-}
-
-fn outcome_line(cue: Str, outcome: Outcome) -> Text {
-  change = if outcome.stays_dim {
-    "stays dim at {lux(outcome.after)}, and can reach only {lux(outcome.at_max)}"
-  } else {
-    "goes from {lux(outcome.before)} to {lux(outcome.after)}"
-  }
-
-  "# {cue}: {outcome.mark} {change}\n"
-}
-
 fn widest(names: [Text]) -> Int { names.map(name => unicode.display_width(name)).max() else 0 }
 
 // Every digit is shown, so a mark that's just short of the level never looks as if it met it.
-fn lux(millilux: Int) -> Text { "{Number.units(millilux)} lux" }
+pub fn lux(millilux: Int) -> Text { "{Number.units(millilux)} lux" }
 
 // The letters that stand for a mark on a plan: A to Z, and then AA, AB and so on.
 pub fn letters_of(index: Size) -> Text {
