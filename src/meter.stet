@@ -17,13 +17,14 @@ pub fn measure_all(beams: [Beam], marks: [Mark], level: Level) -> List<Reading> 
   // No mark is skipped, and each is flagged exactly when it's short of light.
   claim result.size == marks.size
   claim every i, mark in marks {
-    result[i].mark == mark and result[i].is_dim == (total_at(beams, mark.point) < level)
+    reading = result[i]
+    reading.mark == mark
+      and reading.total == beams.sum(beam => beam.light_at(mark.point))
+      and reading.is_dim == (reading.total < level)
   }
 
-  claim every i, mark in marks {
-    result[i].total == beams.sum(beam => beam.light_at(mark.point))
-  }
-
+  // This adds the lamps that reach each mark. It can't stand in for the claim above, since proofs
+  // about a whole cue need the total as a plain sum, which can't overflow as `total_at` might.
   claim every i, mark in marks { result[i] == measure(beams, mark, level) }
 
   marks.map(mark => measure(beams, mark, level))

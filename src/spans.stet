@@ -29,9 +29,6 @@ pub fn span_of(cone: Cone, row: Row) -> Span {
   claim terminates
   claim never panics
   claim result.end <= row.size
-  claim every column in result.start..result.end {
-    is_in_front(cone, row.point(column)) and clears_shutters(cone, row.point(column))
-  }
 
   // The span has every column that the cone covers, and no other.
   claim every column in 0..row.size {
