@@ -15,19 +15,20 @@ fn set_to(beams: [Beam], lamp: Int, percent: Percent) -> List<Beam> {
   changed
 }
 
-// The plain version, from the ticket's words. It moves one lamp by 1% at a time.
+// The plain version of the steps that README.md gives for a relight. It moves one lamp by 1% at a
+// time.
 fn plain_relit(start: [Beam], holds: Set<Size>, marks: [Mark], level: Level) -> List<Beam> {
   by_name = List.filled_by(start.size, i => i).sorted_by(i => start[i].lamp.name[..])
   free = by_name.filter(i => start[i].percent > 0 and not holds.has(i))
-  var full = copy start, beams = copy start
-  for i in free { full[i].percent = start[i].lamp.max }
+  var maxed = copy start, beams = copy start
+  for i in free { maxed[i].percent = start[i].lamp.max }
 
   for mark in dim_ones(start, marks, level) {
-    if dim_ones(full, [mark], level).size == 1 { continue }
+    if dim_ones(maxed, [mark], level).size == 1 { continue }
     while dim_ones(beams, [mark], level).size == 1 {
       best = free
         .filter(i => beams[i].percent < start[i].lamp.max)
-        .min_by(i => (-full[i].light_at(mark.point), start[i].lamp.name[..]))
+        .min_by(i => (-maxed[i].light_at(mark.point), start[i].lamp.name[..]))
       beams[best else panic("the mark is in reach")].percent += 1
     }
   }
