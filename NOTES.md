@@ -33,8 +33,8 @@ None.
 ### Reading a plot and the command line
 - A line, and so a comment, ends at any of Unicode's line endings: LF, CR LF, CR, a vertical tab, a
   form feed, U+0085, U+2028 or U+2029.
-- `on`, `marks` and `hold` belong to the last cue above them in the same file. Other lines can be in
-  any order, and a `trim` among a cue's lines doesn't end that cue.
+- Lines other than `on`, `marks` and `hold` can be in any order, and one among a cue's lines doesn't
+  end that cue unless it begins another.
 - A name is one word with no comma, slash or `=`.
 - A number is a whole count of thousandths, and a finer one is refused, not rounded. Candela and
   percentages are whole.
@@ -52,20 +52,16 @@ None.
   range even with `--relight`.
 
 ### Light
-- Nothing casts a shadow or reflects.
 - A soft edge goes by the angle to the nearest edge alone, so a shutter that's outside the beam changes
   nothing. The fade is 3t² − 2t³, where t runs from 0 to 1 with the cosine of the angle from the axis.
   A shutter fades the light just as the cone's edge would from the same angle away.
 - A point within 10 cm of a lamp gets the light that it would get at 10 cm.
 - A lamp that points straight up or down has its right on the audience's right. Pointing down, its
   top is upstage.
-- A mark is measured at its exact position, and a plan's cell at its middle, so a plan can miss a
-  dark strip that's narrower than a cell.
 
 ### Reports and relights
 - Names are ordered by their UTF-8 bytes, in a report and a relight alike, so `Z` comes before `a`,
   and `l10` before `l2`.
-- A mark's letter on a terminal plan is its place in that cue's list.
 - Tags never overlap, and dim marks get theirs first. A terminal plan names those that it had no room
   for in a line under it.
 - A relight raises a lamp that a trim turned on, and leaves alone one that a trim turned off. It prints
