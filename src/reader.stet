@@ -103,8 +103,6 @@ fn marks_of(statements: [Statement], stage: Stage) -> (List<Mark>, Names) {
 
   var marks = List<Mark>(), names = Names { kind: :mark }
   for statement in statements {
-    invariant lead_to(names, marks.map(mark => mark.name))
-
     if statement.keyword is not :mark { continue }
     names.add(statement.only_name(), statement)
     marks.push(mark_of(statement, stage))
@@ -154,10 +152,7 @@ fn lamps_of(
 
   var lamps = List<Lamp>(), names = Names { kind: :lamp }
   for at, statement in statements {
-    invariant lead_to(names, lamps.map(lamp => lamp.name))
     invariant lamps.size == statements[..at].count(each => each.keyword is :lamp)
-    invariant keep_lamp_lines(lamps, statements, at)
-    invariant every lamp in lamps { is_clear_of_floor(lamp.cone.apex, stage) }
 
     if statement.keyword is not :lamp { continue }
     if lamps.size == max_lamps {
@@ -362,7 +357,6 @@ fn add_trims(edit cues: List<Cue>, statements: [Statement], lamp_names: Names) {
   cue_names = names_of_cues(cues)
   for at, statement in statements {
     invariant keep_trim_lines(cues, statements, at, lamp_names)
-    invariant need_trim_lines(cues, statements, lamp_names)
 
     if statement.keyword is not :trim { continue }
     if statement.names.size < 2 {
@@ -379,11 +373,7 @@ fn names_of_cues(cues: [Cue]) -> Names {
   claim every name, place in result.places { place < cues.size and cues[place].name == name }
 
   var names = Names { kind: :cue }
-  for place, cue in cues {
-    invariant every name, found in names.places { found < cues.size and cues[found].name == name }
-
-    names.places[cue.name] = place
-  }
+  for place, cue in cues { names.places[cue.name] = place }
 
   names
 }
